@@ -1,0 +1,102 @@
+// Reads field trials from CSV.
+import csv
+import unicode
+import ./tally { Hours, Tally }
+
+// Two trials ran under like conditions only if both of these are spelled the same.
+pub data Condition { floor: Text, payload: Text }
+
+pub data Trial { build: Text, condition: Condition, tally: Tally }
+
+table Column {
+  build
+  floor
+  payload
+  hours
+  faults
+}
+
+pub type Problem =
+  | not_csv(csv.ErrorKind)
+  | missing_column(Column)
+  | blank(Column)
+  | unprintable(Column)
+  | bad_hours
+  | bad_faults
+  | faults_without_hours
+  | too_large
+
+pub data BadLine { line: Size, problem: Problem }
+
+pub fn BadLine.message(self) -> Text {
+  reason: Text = match @problem {
+    :not_csv(kind) => "{kind.message()}"
+    :missing_column(column) => "there's no column named {column.name}"
+    :blank(column) => "the {column.name} is blank"
+    :unprintable(column) => "the {column.name} has a control character"
+    :bad_hours => "hours must be a number from 0 to 9 trillion, with at most 6 decimal places"
+    :bad_faults => "faults must be a whole number from 0 to 9 quintillion"
+    :faults_without_hours => "there are faults but no driving time"
+    :too_large => "the hours or the faults add up to more than can be counted exactly"
+  }
+
+  "line {@line}: {reason}"
+}
+
+fn cell(row: csv.Reader, column: Column) -> Str {
+  unicode.trim(row.get(column.name) else panic("the header was checked"))
+}
+
+fn read_name(row: csv.Reader, column: Column, may_be_blank: Bool) -> Text {
+  name = cell(row, column)
+  if name.is_empty() and not may_be_blank { fail Problem.blank(column) }
+  if name.chars.any(char => char.is_unsafe_to_print()) { fail Problem.unprintable(column) }
+  name
+}
+
+fn read_tally(hours_cell: Str, faults_cell: Str) -> Tally {
+  hours = Hours.read(hours_cell) else fail Problem.bad_hours
+  if hours < 0 { fail Problem.bad_hours }
+  faults = faults_cell.to_int() else fail Problem.bad_faults
+  if faults < 0 { fail Problem.bad_faults }
+  if hours == 0 and faults > 0 { fail Problem.faults_without_hours }
+  Tally { hours, faults }
+}
+
+fn read_trial(row: csv.Reader) -> Trial {
+  build = read_name(row, :build, may_be_blank: false)
+  counts = read_tally(cell(row, :hours), cell(row, :faults))
+
+  // A row with no hours only says that the build exists, so it needs no condition.
+  may_be_blank = not counts.is_driven()
+  floor = read_name(row, :floor, may_be_blank)
+  payload = read_name(row, :payload, may_be_blank)
+  Trial { build, condition: Condition { floor, payload }, tally: counts }
+}
+
+fn read_rows(text: Str) -> List<Trial> {
+  var reader = csv.named_reader(text, ',')
+  reader.rename_columns(name => name.trim().lower_ascii())
+  if Column.all.first_where(column => not reader.names.has(column.name)) is some(column) {
+    fail BadLine { line: reader.line, problem: :missing_column(column) }
+  }
+
+  var trials = List<Trial>(), total = tally.nothing
+  while reader.next() {
+    line = reader.line
+    trial = read_trial(reader) catch problem { fail BadLine { line, problem } }
+
+    // Every later sum is a part of this one, so none of them can overflow.
+    total = total.checked_plus(trial.tally) else fail BadLine { line, problem: :too_large }
+    trials.push(trial)
+  }
+
+  trials
+}
+
+// Returns a trial for each row, or fails at the first line that can't be used.
+pub fn read(text: Str) -> List<Trial> {
+  read_rows(text) catch csv.ParseError(e) {
+    fail BadLine { line: e.line, problem: :not_csv(e.kind) }
+  }
+}
