@@ -1,17 +1,22 @@
-// whichbuild [FILE]
+// whichbuild [--trial-suffix WORD]... [FILE]
 //
 // Reads field trials, and reports where in a series of firmware builds a fault became more common.
 import cli
 import io
 import system
+import ./labels
 import ./trials
 
 // Finds the firmware build in which a fault became more common.
 data Options {
-  file: cli.File?,  // CSV with the columns build, floor, payload, hours and faults
+  file: cli.File?,          // CSV with the columns build, floor, payload, hours and faults
+  trial_words: List<Word>,  // another word that marks a trial build, as rc does in 2.4-rc1
 }
 
-Options is cli.Cli { file as "FILE" }
+type Word = Text
+  where not it.is_empty() and it.bytes.all(byte => byte.is_letter()), "must be letters from a to z"
+
+Options is cli.Cli { file as "FILE", trial_words as "--trial-suffix WORD" }
 
 type Failure = bad_trials(Text) | read_failed(Text) | write_failed(Text)
 
@@ -23,7 +28,8 @@ fn read_input(file: cli.File?) -> Text {
 fn run(options: Options) {
   input = read_input(options.file)
   rows = trials.read(input) catch e { fail Failure.bad_trials(e.message()) }
-  io.with_stdout(add => add("{rows.size.with_noun("trial", "trials")}\n")) catch e {
+  builds = labels.oldest_first(Set.of(rows.map(row => row.build)).keys(), options.trial_words)
+  io.with_stdout(add => add("{builds.join(" ")}\n")) catch e {
     fail Failure.write_failed("the output is incomplete: {e.text()}")
   }
 }

@@ -13,7 +13,7 @@ test "trials come from a file or from standard input" with scenarios {
   with_tool(() => {
     input = "{header}1.0,epoxy,full,10,1\n1.1,epoxy,full,10,2\n"
     write_file("trials.csv", input)
-    expect run_command("trials.csv") == CommandResult { stdout: "2 trials\n" }
+    expect run_command("trials.csv") == CommandResult { stdout: "1.0 1.1\n" }
     expect run_command("", input: input) == run_command("trials.csv")
   })
 }
@@ -26,5 +26,13 @@ test "input that can't be used prints no report" with scenarios {
 
     write_file("latin1.csv", concat([header, [0xe9]]))
     expect run_command("latin1.csv") == refused(1, "the input isn't UTF-8")
+  })
+}
+
+test "--trial-suffix adds a word" with scenarios {
+  with_tool(() => {
+    input = "{header}1.0,epoxy,full,10,1\n1.0-field2,epoxy,full,10,2\n"
+    expect run_command("--trial-suffix field", input: input).stdout == "1.0-field2 1.0\n"
+    expect run_command("--trial-suffix field2", input: input).exit_code == 2
   })
 }

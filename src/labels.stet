@@ -1,0 +1,77 @@
+// Puts build labels in order, oldest first.
+//
+// strverscmp puts a label before any longer one that begins with it, so 2.4 would come before
+// 2.4-rc1. To correct that, a label is cut before each trial suffix. strverscmp compares the parts,
+// and the label that runs out of parts first is the later one.
+import ./versions { Versions }
+
+const usual_trial_words: List<Text> = [
+  "alpha", "beta", "dev", "nightly", "pre", "preview", "rc", "snapshot", "test", "trial",
+]
+
+const letters = ascii_set_where(byte => byte.is_letter())
+const separators = ascii_set("-._~ ")
+
+// The parts of v2.4-RC.1 are "v2.4" and "rc1".
+data Label { text: Text, parts: List<Text> }
+
+// Returns where each trial word starts and ends. A word before the first digit is part of the
+// product's name, as in test-rig-2.4, and one straight after a + names a build of the release.
+fn find_trial_words(text: Str, trial_words: [Text]) -> List<(Size, Size)> {
+  var found = List<(Size, Size)>()
+  var at = text.bytes.find_where(byte => byte.is_digit()) else text.size
+  while at < text.size {
+    end = text.bytes.skip(at, letters)
+    if end == at {
+      at += 1
+      continue
+    }
+
+    is_suffix = text[at - 1].is_digit() or separators.has(text[at - 1])
+    if is_suffix and trial_words.any(word => word.equals_no_case_ascii(text[at..end])) {
+      found.push((at, end))
+    }
+
+    at = end
+  }
+
+  found
+}
+
+fn Label.new(text: Str, trial_words: [Text]) -> Label {
+  found = find_trial_words(text, trial_words)
+  if found.is_empty() { return Label { text, parts: [text] } }
+
+  var parts = List<Text>(), word = "", from = 0
+  for (start, end) in found {
+    parts.push(word + text[from..start].trim_chars(separators))
+    word = text[start..end].lower_ascii()
+    from = end
+  }
+
+  parts.push(word + text[from..].trim_chars(separators))
+  Label { text, parts }
+}
+
+fn Label.is_before(self, other: Label) -> Bool {
+  // A trial build comes before the release that it's a trial of, whatever C would say.
+  claim if @parts.size > other.parts.size and @parts[..other.parts.size] == other.parts { result }
+  claim if @parts.size < other.parts.size and other.parts[..@parts.size] == @parts { not result }
+
+  for at in 0..min(@parts.size, other.parts.size) {
+    if @parts[at] != other.parts[at] { return Versions.is_before(@parts[at], other.parts[at]) }
+  }
+
+  if @parts.size != other.parts.size { return @parts.size > other.parts.size }
+
+  // These are two spellings, such as 2.4-rc1 and 2.4RC1. The file's order mustn't decide.
+  Versions.is_before(@text, other.text)
+}
+
+// `extra_trial_words` mark a trial build too, as "field" does in 2.4-field3.
+pub fn oldest_first(builds: [Text], extra_trial_words: [Text]) -> List<Text> {
+  trial_words = usual_trial_words + extra_trial_words
+  var labels = builds.map(build => Label(build, trial_words))
+  labels.sort_with((a, b) => a.is_before(b))
+  labels.map(label => label.text)
+}

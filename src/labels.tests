@@ -1,0 +1,74 @@
+import random
+
+fn expect_order(builds: List<Text>, extra_trial_words: List<Text> = []) {
+  var rng = random.new(1), shuffled = builds.reversed()
+  for _ in 0..10 {
+    expect oldest_first(shuffled, extra_trial_words) == builds
+    rng.shuffle(edit shuffled)
+  }
+}
+
+test "numbers go by their value" { expect_order(["2.4", "2.4.1", "2.9", "2.10", "10.0"]) }
+
+test "trial builds come between the last release and their own" {
+  expect_order([
+    "2.3.9", "2.4.0-alpha", "2.4.0-beta2", "2.4.0-rc", "2.4.0-rc2", "2.4.0-rc10", "2.4.0", "2.4.1",
+  ])
+}
+
+test "a suffix's case and separators don't matter" {
+  expect_order(["v3~beta1", "v3-RC1", "v3.rc.2", "v3rc3", "v3_Rc-4", "v3 rc 5", "v3"])
+}
+
+test "other suffixes stay after the release" {
+  expect_order(["2.4-rc1", "2.4", "2.4+test", "2.4-device", "2.4-hotfix1-rc1", "2.4-hotfix1"])
+}
+
+test "a trial word in the product's name changes nothing" {
+  expect_order(["test-rig-9-rc1", "test-rig-9", "test-rig-10"])
+  expect_order(["amr2-test-1.9", "amr2-test-1.10-rc1", "amr2-test-1.10"])
+  expect_order(["prototype", "prototype-dev", "é1-rc1", "é1", "é1é"])
+}
+
+test "the user can add trial words" {
+  expect_order(["2.4", "2.4-field3"])
+  expect_order(["2.4-field3", "2.4-rc1", "2.4"], ["Field"])
+}
+
+table Piece | text: Str {
+  zero      | "0"
+  one       | "1"
+  nine      | "9"
+  point     | "."
+  dash      | "-"
+  candidate | "rc"
+  capitals  | "RC"
+  beta      | "beta"
+  other     | "p"
+  accent    | "é"
+}
+
+fn spelled(pieces: [Piece]) -> Text { pieces.map(piece => piece.text).join("") }
+
+fn is_older(a: Str, b: Str) -> Bool {
+  Label(a, usual_trial_words).is_before(Label(b, usual_trial_words))
+}
+
+type Spellings = List<List<Piece>> where it.size <= 12
+
+test "any labels have one order" (spellings: Spellings) {
+  builds = oldest_first(Set.of(spellings.map(pieces => spelled(pieces))).keys(), [])
+  for i, a in builds {
+    for j, b in builds { expect is_older(a, b) == (i < j) }
+  }
+}
+
+test "any release comes after its candidate" (pieces: List<Piece>, number: u8) {
+  release = "1{spelled(pieces)}"
+  expect is_older("{release}-rc{number}", release)
+}
+
+test "labels with no trial word keep strverscmp's order" (a: List<Piece>, b: List<Piece>) {
+  (first, second) = (spelled(a), spelled(b))
+  expect Label(first, []).is_before(Label(second, [])) == Versions.is_before(first, second)
+}
