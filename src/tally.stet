@@ -15,3 +15,11 @@ pub fn Tally.checked_plus(self, other: Tally) -> Tally? {
     faults: try @faults.checked_add(other.faults),
   }
 }
+
+pub fn Tally.plus(self, other: Tally) -> Tally {
+  Tally { hours: @hours + other.hours, faults: @faults + other.faults }
+}
+
+pub fn Tally.minus(self, part: Tally) -> Tally {
+  Tally { hours: @hours - part.hours, faults: @faults - part.faults }
+}

@@ -1,0 +1,117 @@
+// Sorts trials into a series for each condition, and splits each series between its builds.
+// Builds are known here by their positions, and the oldest is 0.
+import ./tally { Tally }
+import ./trials { Condition }
+
+pub data Run { build: Size, condition: Condition, tally: Tally }
+
+// A series cut between two builds that were driven in it, with none driven between them. It stands
+// for a change at any build after `older`, up to and including `newer`.
+pub data Split { older: Size, newer: Size, before: Tally, after: Tally }
+
+pub fn Split.covers(self, build: Int) -> Bool { @older < build <= @newer }
+
+// All the driving that was done under one condition.
+pub type Series {
+  pub readonly condition: Condition,
+  pub readonly runs: List<Run>,
+  pub readonly total: Tally,
+  pub readonly splits: List<Split>,
+}
+  // **Like conditions.** No run is from another floor or payload.
+  claim every run in @runs { run.condition == @condition }
+  // **No driving, no evidence.** A split has driving time on both sides.
+  claim every run in @runs { run.tally.hours > 0 }
+  claim every split in @splits { split.before.hours > 0 and split.after.hours > 0 }
+  // **Exact sums.** A split's sides add up to the total of the runs.
+  claim is_total(@total, @runs)
+  claim every split in @splits { adds_up(split, @total) }
+  claim every split in @splits { divides(split, @runs) }
+
+spec fn is_total(total: Tally, runs: [Run]) -> Bool {
+  total.hours.units == runs.sum(run => run.tally.hours.units)
+    and total.faults == runs.sum(run => run.tally.faults)
+}
+
+spec fn adds_up(split: Split, total: Tally) -> Bool {
+  split.before.hours.units + split.after.hours.units == total.hours.units
+    and split.before.faults + split.after.faults == total.faults
+}
+
+// Every run is on its own side of the split.
+spec fn divides(split: Split, runs: [Run]) -> Bool {
+  split.older < split.newer
+    and runs.all(run => run.build <= split.older or run.build >= split.newer)
+    and is_total(split.before, runs.filter(run => run.build <= split.older))
+}
+
+proof fn older_runs_come_first(runs: [Run], count: Int, older: Int) {
+  require 0 <= count <= runs.size
+  require every at in 0..runs.size { (runs[at].build <= older) == (at < count) }
+  claim runs.filter(run => run.build <= older) == runs[..count]
+
+  if runs.size > 0 {
+    older_runs_come_first(runs[..runs.size - 1], min(count, runs.size - 1), older)
+  }
+}
+
+fn total_of(runs: [Run]) -> Tally {
+  claim is_total(result, runs)
+
+  var total = tally.nothing
+  for run in runs { total = total.plus(run.tally) }
+  total
+}
+
+fn Series.new(condition: Condition, take runs: List<Run>) -> Series {
+  proved require every run in runs { run.condition == condition and run.tally.hours > 0 }
+  claim result.condition == condition and is_permutation(result.runs, old runs)
+
+  runs.sort_by_int(run => run.build)
+  total = total_of(runs)
+  var splits = List<Split>(), before = tally.nothing
+  for at, run in runs {
+    invariant is_total(before, runs[..at]) and (at == 0 or before.hours > 0)
+    invariant every split in splits { split.before.hours > 0 and split.after.hours > 0 }
+    invariant every split in splits { adds_up(split, total) }
+    invariant every split in splits { divides(split, runs) }
+
+    if at > 0 and runs[at - 1].build < run.build {
+      spec older = runs[at - 1].build
+      proof older_runs_come_first(runs, at, older)
+      prove runs[at..].sum(later => later.tally.hours.units) > 0
+
+      after = total.minus(before)
+      splits.push(Split { older: runs[at - 1].build, newer: run.build, before, after })
+    }
+
+    before = before.plus(run.tally)
+  }
+
+  Series { condition, runs, total, splits }
+}
+
+// Leaves out the runs that have no driving time. The series are in order of floor and payload.
+pub fn by_condition(runs: [Run]) -> List<Series> {
+  // Each run with driving time is counted once, in the one series for its condition.
+  claim every run in runs {
+    if run.tally.hours > 0 { result.any(series => series.condition == run.condition) }
+  }
+
+  claim every series in result {
+    is_permutation(
+      series.runs,
+      runs.filter(run => run.tally.hours > 0).filter(run => run.condition == series.condition),
+    )
+  }
+
+  groups = runs.filter(run => run.tally.is_driven()).group_by(run => run.condition)
+  var all = groups.map((condition, group) => Series(condition, group))
+  all.sort_by(series => (series.condition.floor[..], series.condition.payload[..]))
+  all
+}
+
+// Returns none unless this series has driving time both before `build` and from it on.
+pub fn Series.split_at(self, build: Int) -> Split? {
+  @splits.first_where(split => split.covers(build))
+}
