@@ -115,3 +115,6 @@ pub fn by_condition(runs: [Run]) -> List<Series> {
 pub fn Series.split_at(self, build: Int) -> Split? {
   @splits.first_where(split => split.covers(build))
 }
+
+// A series with just one build, or with no faults, can't show where a fault became more common.
+pub fn Series.has_evidence(self) -> Bool { not @splits.is_empty() and @total.faults > 0 }

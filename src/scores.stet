@@ -1,0 +1,71 @@
+// Scores each build as the point where the fault became more common.
+//
+// Faults are taken to come independently, at a steady rate that each condition has for itself. If
+// nothing changed, a series' faults fall on the two sides of a split in proportion to their hours.
+// If the rate rose, more of them fall after it. Either way the condition's own rate cancels out, so
+// a hard floor can't be mistaken for a bad build.
+//
+// A score is the natural log of a Bayes factor: how many times likelier a rise at that build makes
+// the faults than no rise does. The size and the reach of the rise are averaged over, and not
+// fitted, so that trying many of them doesn't add false alarms.
+import ./series { Series, Split }
+
+// How many times as common the fault may have become.
+const rises: List<F64> = [1.1, 1.25, 1.5, 2.0, 3.0, 5.0, 10.0, 30.0, 100.0]
+
+// A fault may have risen in every condition, in some of them, or in about one.
+fn reaches(condition_count: Int) -> List<F64> {
+  one = 1.0 / F64(condition_count)
+  [1.0, one.sqrt(), one]
+}
+
+// Returns ln(e^a + e^b), without overflow.
+fn log_add(a: F64, b: F64) -> F64 { max(a, b) + (-(a - b).abs()).exp().log1p() }
+
+fn log_likelihood_ratio(split: Split, rise: F64) -> F64 {
+  total = split.before.plus(split.after)
+  share_after = F64(split.after.hours) / F64(total.hours)
+  F64(split.after.faults) * rise.ln() - F64(total.faults) * (share_after * (rise - 1.0)).log1p()
+}
+
+// Returns, for each build, the sum of `value` over the splits that cover it. A split is added at
+// one end and taken off at the other, so a long one costs no more than a short one.
+fn sum_by_build(splits: [Split], build_count: Size, value: fn(Split) -> F64) -> List<F64> {
+  var sums = List.filled(build_count + 1, 0.0)
+  for split in splits {
+    amount = value(split)
+    sums[split.older + 1] += amount
+    sums[split.newer + 1] -= amount
+  }
+
+  sums.truncate(build_count)
+  for build in 1..build_count { sums[build] += sums[build - 1] }
+  sums
+}
+
+// A build has no score if no series has evidence about it. The oldest never has one.
+pub fn by_build(all: [Series], build_count: Size) -> List<F64?> {
+  var splits = List<Split>()
+  for series in all {
+    if series.has_evidence() { splits.extend(series.splits) }
+  }
+
+  if splits.is_empty() { return List.filled(build_count, none) }
+
+  possible_reaches = reaches(all.count(series => series.has_evidence()))
+  log_weight = -F64(rises.size * possible_reaches.size).ln()
+  var scores = List.filled(build_count, -F64.infinity())
+  for reach in possible_reaches {
+    (log_spared, log_reached) = ((1.0 - reach).ln(), reach.ln())
+    for rise in rises {
+      sums = sum_by_build(splits, build_count, split => {
+        log_add(log_spared, log_reached + log_likelihood_ratio(split, rise))
+      })
+
+      for build, sum in sums { scores[build] = log_add(scores[build], log_weight + sum) }
+    }
+  }
+
+  split_counts = sum_by_build(splits, build_count, _ => 1.0)
+  List.filled_by(build_count, build => if split_counts[build] > 0.0 { scores[build] } else { none })
+}
