@@ -1,13 +1,14 @@
 // Runs for the tests of several modules.
+import random
 import ./series { Run }
 import ./tally { Hours, Tally }
 import ./trials { Condition }
 
 // Each of these shares its floor or its payload with the first.
-pub table Place | floor: Str | payload: Str {
-  epoxy_full    | "epoxy"    | "full"
-  epoxy_empty   | "epoxy"    | "empty"
-  steel_full    | "steel"    | "full"
+pub table Place | floor: Str | payload: Str | per_hour: F64 {
+  epoxy_full    | "epoxy"    | "full"       | 0.05
+  epoxy_empty   | "epoxy"    | "empty"      | 0.02
+  steel_full    | "steel"    | "full"       | 0.2
 }
 
 pub fn Place.condition(self) -> Condition { Condition { floor: @floor, payload: @payload } }
@@ -28,4 +29,33 @@ pub fn runs_of(samples: [Sample]) -> List<Run> {
     faults = if sample.tenths_of_hours == 0 { 0 } else { Int(sample.faults) }
     run(sample.build, sample.place, Hours.units(Int(sample.tenths_of_hours) * 100_000), faults)
   })
+}
+
+// Draws the faults of a trial whose true rate is `per_hour`.
+pub fn drive(edit rng: random.Rng, build: Size, place: Place, hours: Hours, per_hour: F64) -> Run {
+  var faults = 0, clock = 0.0
+  loop {
+    clock -= (1.0 - rng.float()).ln() / per_hour
+    if clock > F64(hours) { return run(build, place, hours, faults) }
+    faults += 1
+  }
+}
+
+// Draws a patchy history in which faults are `rise` times as common from `culprit` on. The places
+// differ tenfold, and newer builds are driven more often on the hardest.
+pub fn history(edit rng: random.Rng, count: Size, culprit: Int, rise: F64) -> List<Run> {
+  var runs = List<Run>()
+  for build in 0..count {
+    for place in Place.all {
+      newness = F64(build) / F64(count)
+      if not rng.chance(if place is :steel_full { newness } else { 0.8 - 0.5 * newness }) {
+        continue
+      }
+
+      per_hour = place.per_hour * if build >= culprit { rise } else { 1.0 }
+      runs.push(drive(edit rng, build, place, Hours(rng.between(5, 100)), per_hour))
+    }
+  }
+
+  runs
 }
