@@ -73,15 +73,16 @@ pub fn Finding.total_weight(self) -> Int {
   @no_rise_weight + @builds.sum(build => build.candidate.weight)
 }
 
-// Returns the suspect with the highest score, or if there are no suspects, the build with the
-// highest. A build with no evidence ties with the next, so the newest of a tie is taken.
+// Returns the build with the highest score, or none if no build has one. A build with no evidence
+// ties with the next, so the newest of a tie is taken.
 pub fn Finding.likeliest(self) -> Size? {
-  span = @suspects else Span { first: 0, last: @builds.size - 1 }
-  var best: (Size, F64)? = none
-  for at in span.first..=span.last {
-    score = @builds[at].score else continue
-    if best is not some((_, highest)) or score >= highest { best = (at, score) }
+  var best: Size? = none, highest = -F64.infinity()
+  for at, build in @builds {
+    if build.score is some(score) and score >= highest {
+      best = at
+      highest = score
+    }
   }
 
-  best.map(((at, _)) => at)
+  best
 }

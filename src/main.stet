@@ -4,7 +4,9 @@
 import cli
 import io
 import system
-import ./labels
+import ./findings { Finding }
+import ./history { History }
+import ./report
 import ./trials
 
 // Finds the firmware build in which a fault became more common.
@@ -28,8 +30,9 @@ fn read_input(file: cli.File?) -> Text {
 fn run(options: Options) {
   input = read_input(options.file)
   rows = trials.read(input) catch e { fail Failure.bad_trials(e.message()) }
-  builds = labels.oldest_first(Set.of(rows.map(row => row.build)).keys(), options.trial_words)
-  io.with_stdout(add => add("{builds.join(" ")}\n")) catch e {
+  past = History(rows, options.trial_words) catch e { fail Failure.bad_trials(e.message) }
+  text = report.write(past.builds, Finding(past.runs, past.builds.size))
+  io.with_stdout(add => add(text)) catch e {
     fail Failure.write_failed("the output is incomplete: {e.text()}")
   }
 }

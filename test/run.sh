@@ -25,7 +25,7 @@ build,floor,payload,hours,faults
 2.9,epoxy,full,100,2
 END
 expect_exit 0 "$PROGRAM" trials.csv
-expect_text out '2.9 2.10-rc1 2.10'
+expect_text out 'Suspect: 2.10-rc1 ('
 
 expect_exit 2 "$PROGRAM" missing
 expect_text err 'no such file or folder'

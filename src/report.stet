@@ -1,0 +1,112 @@
+// Words a finding for the person who ran the trials.
+import unicode
+import ./findings { Build, Finding, confidence_percent }
+import ./spans { Span }
+import ./tally { Hours, Tally }
+import ./trials { Condition }
+
+fn hours_text(hours: Hours) -> Text { hours.text().without_trailing_zeros() }
+
+fn cells(counts: Tally) -> List<Text> { [hours_text(counts.hours), "{counts.faults}"] }
+
+fn condition_text(condition: Condition) -> Text {
+  "floor {condition.floor} with payload {condition.payload}"
+}
+
+// Rounds down, so that it never overstates the evidence, and never says 0% or 100%.
+fn chance_text(weight: Int, total_weight: Int) -> Text {
+  tenths = weight.mul_div(1000, total_weight, :down) else panic("a part is at most the whole")
+  match tenths {
+    0 => "<0.1%"
+    1000 => "99.9%"
+    else => "{tenths / 10}.{tenths % 10}%"
+  }
+}
+
+fn verdict(labels: [Text], finding: Finding) -> Text {
+  span = finding.suspects else {
+    rise = finding.weight_of(Span { first: 0, last: labels.size - 1 })
+    return "No suspects yet: the chance of a rise is {chance_text(rise, finding.total_weight())}, "
+      + "and it takes {confidence_percent}% to name any.\n"
+  }
+
+  chance = chance_text(finding.weight_of(span), finding.total_weight())
+  if span.size() == 1 { return "Suspect: {labels[span.first]} ({chance} chance)\n" }
+  "Suspects: {labels[span.first]} to {labels[span.last]} ({span.size()} builds, {chance} chance)\n"
+}
+
+fn remarks(build: Build, is_suspect: Bool) -> Text {
+  var found = List<Text>()
+  if is_suspect { found.push("suspect") }
+  if not build.driving.is_driven() {
+    found.push("not driven")
+  } else if not build.candidate.has_evidence {
+    found.push("no evidence")
+  }
+
+  found.join(", ")
+}
+
+// Scores are shown as powers of ten, which are easier to read than natural logs.
+fn score_text(score: F64?) -> Text {
+  natural = score else return "-"
+  text = (natural / F64(10).ln()).to_fixed(1)
+  if text == "-0.0" { "0.0" } else { text }
+}
+
+fn build_table(labels: [Text], finding: Finding) -> Text {
+  total_weight = finding.total_weight()
+  var rows: List<List<Text>> = [["Build", "Hours", "Faults", "Score", "Chance"]]
+  for at, build in finding.builds {
+    var row: List<Text> = [labels[at]]
+    row += if build.driving.is_driven() { cells(build.driving) } else { ["0", "-"] }
+    row.push(score_text(build.score))
+    row.push(if at == 0 { "-" } else { chance_text(build.candidate.weight, total_weight) })
+    remark = remarks(build, finding.suspects is some(span) and span.first <= at <= span.last)
+    if not remark.is_empty() { row.push(remark) }
+    rows.push(row)
+  }
+
+  unicode.format_table(rows, [:left, :right, :right, :right, :right])
+}
+
+// Accounts for all of the driving at one split: each condition is either used or left out.
+fn split_table(label: Str, finding: Finding, build: Int) -> Text {
+  var rows: List<List<Text>> = [
+    ["", "", "Before", "", "After", "", "Used"],
+    ["Floor", "Payload", "hours", "faults", "hours", "faults", "hours", "faults"],
+  ]
+
+  var before = tally.nothing, after = tally.nothing, used = tally.nothing, left_out = ""
+  for series in finding.series {
+    split = series.split_at(build) else {
+      side = if series.runs[0].build < build { "before" } else { "after" }
+      left_out.add("Left out: {condition_text(series.condition)}, driven only {side} the split ")
+      left_out.add(
+        "({hours_text(series.total.hours)} h, {series.total.faults.with_noun("fault", "faults")})\n"
+      )
+      continue
+    }
+
+    names: List<Text> = [series.condition.floor, series.condition.payload]
+    rows.push(names + cells(split.before) + cells(split.after) + cells(series.total))
+    before = before.plus(split.before)
+    after = after.plus(split.after)
+    used = used.plus(series.total)
+  }
+
+  names: List<Text> = ["Total", ""]
+  rows.push(names + cells(before) + cells(after) + cells(used))
+  grid = unicode.format_table(rows, [:left, :left, :right, :right, :right, :right, :right, :right])
+  "The split just before {label} scores highest:\n{grid}{left_out}"
+}
+
+pub fn write(labels: [Text], finding: Finding) -> Text {
+  split = if finding.likeliest() is some(build) {
+    split_table(labels[build], finding, build)
+  } else {
+    "No split can be scored: no floor and payload has both a fault and two builds driven.\n"
+  }
+
+  "{verdict(labels, finding)}\n{build_table(labels, finding)}\n{split}"
+}
