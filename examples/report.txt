@@ -1,4 +1,5 @@
 Suspects: 2.10.0-rc2 to 2.10.0 (2 builds, 99.9% chance)
+Next trial: drive 2.10.0-rc2 for 71 hours on floor epoxy with payload 300kg, to narrow the span
 
 Build        Hours  Faults  Score  Chance
 2.9.0        330.5      13      -       -

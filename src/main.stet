@@ -4,6 +4,7 @@
 import cli
 import io
 import system
+import ./advice
 import ./findings { Finding }
 import ./history { History }
 import ./report
@@ -31,7 +32,8 @@ fn run(options: Options) {
   input = read_input(options.file)
   rows = trials.read(input) catch e { fail Failure.bad_trials(e.message()) }
   past = History(rows, options.trial_words) catch e { fail Failure.bad_trials(e.message) }
-  text = report.write(past.builds, Finding(past.runs, past.builds.size))
+  finding = Finding(past.runs, past.builds.size)
+  text = report.write(past.builds, finding, advice.next_trial(finding))
   io.with_stdout(add => add(text)) catch e {
     fail Failure.write_failed("the output is incomplete: {e.text()}")
   }

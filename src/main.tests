@@ -32,6 +32,7 @@ test "builds on different floors aren't compared" with scenarios {
   with_tool(() => {
     expect run_command("", input: "{header}1,epoxy,full,100,1\n2,steel,full,100,90\n").stdout == """
       No suspects yet: the chance of a rise is 50.0%, and it takes 95% to name any.
+      Next trial: drive 1 and 2 for 36 hours each on floor steel with payload full, to look for a rise
 
       Build  Hours  Faults  Score  Chance
       1        100       1      -       -  no evidence

@@ -1,5 +1,6 @@
 // Words a finding for the person who ran the trials.
 import unicode
+import ./advice { NextTrial }
 import ./findings { Build, Finding, confidence_percent }
 import ./spans { Span }
 import ./tally { Hours, Tally }
@@ -33,6 +34,20 @@ fn verdict(labels: [Text], finding: Finding) -> Text {
   chance = chance_text(finding.weight_of(span), finding.total_weight())
   if span.size() == 1 { return "Suspect: {labels[span.first]} ({chance} chance)\n" }
   "Suspects: {labels[span.first]} to {labels[span.last]} ({span.size()} builds, {chance} chance)\n"
+}
+
+fn next_trial_text(labels: [Text], next: NextTrial) -> Text {
+  hours = next.hours.with_noun("hour", "hours")
+  place = condition_text(next.condition)
+  match next.plan {
+    :narrow(build) => "drive {labels[build]} for {hours} on {place}, to narrow the span"
+    :confirm(older, newer) => {
+      "drive {labels[older]} and {labels[newer]} for {hours} each on {place}, to confirm"
+    }
+    :look(older, newer) => {
+      "drive {labels[older]} and {labels[newer]} for {hours} each on {place}, to look for a rise"
+    }
+  }
 }
 
 fn remarks(build: Build, is_suspect: Bool) -> Text {
@@ -101,12 +116,13 @@ fn split_table(label: Str, finding: Finding, build: Int) -> Text {
   "The split just before {label} scores highest:\n{grid}{left_out}"
 }
 
-pub fn write(labels: [Text], finding: Finding) -> Text {
+pub fn write(labels: [Text], finding: Finding, next: NextTrial) -> Text {
   split = if finding.likeliest() is some(build) {
     split_table(labels[build], finding, build)
   } else {
     "No split can be scored: no floor and payload has both a fault and two builds driven.\n"
   }
 
-  "{verdict(labels, finding)}\n{build_table(labels, finding)}\n{split}"
+  summary = "{verdict(labels, finding)}Next trial: {next_trial_text(labels, next)}\n"
+  "{summary}\n{build_table(labels, finding)}\n{split}"
 }

@@ -28,6 +28,13 @@ fn log_likelihood_ratio(split: Split, rise: F64) -> F64 {
   F64(split.after.faults) * rise.ln() - F64(total.faults) * (share_after * (rise - 1.0)).log1p()
 }
 
+// Scores a split on its own series alone.
+pub fn of_split(split: Split) -> F64 {
+  var score = -F64.infinity()
+  for rise in rises { score = log_add(score, log_likelihood_ratio(split, rise)) }
+  score - F64(rises.size).ln()
+}
+
 // Returns, for each build, the sum of `value` over the splits that cover it. A split is added at
 // one end and taken off at the other, so a long one costs no more than a short one.
 fn sum_by_build(splits: [Split], build_count: Size, value: fn(Split) -> F64) -> List<F64> {

@@ -26,6 +26,7 @@ build,floor,payload,hours,faults
 END
 expect_exit 0 "$PROGRAM" trials.csv
 expect_text out 'Suspect: 2.10-rc1 ('
+expect_text out 'Next trial: drive 2.9 and 2.10-rc1 for 23 hours each on floor epoxy with payload full'
 
 expect_exit 2 "$PROGRAM" missing
 expect_text err 'no such file or folder'

@@ -1,0 +1,104 @@
+// Chooses the trial to run next.
+import ./findings { Finding }
+import ./scores
+import ./series { Series, Split }
+import ./spans { Span }
+import ./tally { Hours, Tally }
+import ./trials { Condition }
+
+pub type Plan =
+  | narrow(build: Size)  // divides the suspects
+  | confirm(older: Size, newer: Size)  // checks the one suspect against the build before it
+  | look(older: Size, newer: Size)  // a lasting rise anywhere shows between the oldest and newest
+
+// Each build in the plan is driven for `hours`.
+pub data NextTrial { plan: Plan, condition: Condition, hours: Int }
+
+// The square root of a count of faults has a standard deviation of about 1/2. So two rates can be
+// told apart 19 times in 20 after this many hours, divided by the square of the gap between their
+// roots. It's 1.645 squared.
+const separation = 2.706
+
+fn rate(counts: Tally) -> F64 { F64(counts.faults) / F64(counts.hours) }
+
+// Comparing two builds with each other takes twice as long as placing one between two known rates.
+// A rate from few hours is a poor guide, so no trial is longer than all of the series so far.
+fn hours_for(plan: Plan, series: Series, low_rate: F64, high_rate: F64) -> Int {
+  gap = high_rate.sqrt() - low_rate.sqrt()
+  wanted = (if plan is :narrow(_) { separation } else { 2.0 * separation }) / (gap * gap)
+  so_far = series.total.hours.to_int(:ceiling)
+  if wanted >= F64(so_far) { return so_far }
+  wanted.ceil().to_int(1, so_far) else panic("it's above 0 and below so_far")
+}
+
+// Returns the suspect that divides the span's chance most evenly. The last suspect is bad wherever
+// in the span the change is, so driving it would divide nothing.
+fn midpoint(finding: Finding, span: Span) -> Size {
+  require span.first < span.last
+  claim span.first <= result < span.last
+
+  whole = finding.weight_of(span)
+  var best = span.first, smallest_gap = whole, so_far = 0
+  for at in span.first..span.last {
+    so_far += finding.builds[at].candidate.weight
+    gap = (2 * so_far - whole).abs()
+    if gap < smallest_gap {
+      best = at
+      smallest_gap = gap
+    }
+  }
+
+  best
+}
+
+// Returns the position and the split of the series that shows the likeliest rise best, or none if
+// no series favors it.
+fn clearest(finding: Finding) -> (Int, Split)? {
+  build = try finding.likeliest()
+  var best: (Int, Split)? = none, highest = 0.0
+  for at, series in finding.series {
+    split = series.split_at(build) else continue
+    score = scores.of_split(split)
+    if series.has_evidence() and score > highest {
+      best = (at, split)
+      highest = score
+    }
+  }
+
+  best
+}
+
+fn hours_of(series: Series, build: Int) -> Hours {
+  series.runs.filter(run => run.build == build).sum(run => run.tally.hours)
+}
+
+// With no sign of a rise, look where the oldest and the newest build have been compared least, and
+// among those, where faults have shown most.
+fn least_compared(all: [Series], newest: Int) -> Int {
+  all.find_min_by(series => {
+    (min(hours_of(series, 0), hours_of(series, newest)).units, -series.total.faults)
+  }) else panic("some build was driven")
+}
+
+pub fn next_trial(finding: Finding) -> NextTrial {
+  require not finding.series.is_empty()
+
+  newest = finding.builds.size - 1
+  lead = clearest(finding)
+  series =
+    finding.series[if lead is some((at, _)) { at } else { least_compared(finding.series, newest) }]
+  plan: Plan = match finding.suspects {
+    none => :look(0, newest)
+    some(span) if span.size() == 1 => :confirm(span.first - 1, span.first)
+    some(span) => :narrow(midpoint(finding, span))
+  }
+
+  // Until a rise shows, the trial is sized to show a doubling.
+  hours = if finding.suspects is not none and lead is some((_, split)) {
+    hours_for(plan, series, rate(split.before), rate(split.after))
+  } else {
+    hours_for(plan, series, rate(series.total), 2.0 * rate(series.total))
+  }
+
+  NextTrial { plan, condition: series.condition, hours }
+}

@@ -1,0 +1,85 @@
+import random
+import ./samples { Place, Sample, build_count, drive, history, run, runs_of }
+import ./series { Run }
+
+fn advised(runs: [Run], count: Size) -> NextTrial { next_trial(Finding(runs, count)) }
+
+test "a wide span is halved where the rise is clearest" {
+  runs = [
+    run(0, :epoxy_full, 1000, 40),
+    run(8, :epoxy_full, 1000, 160),
+    run(0, :steel_full, 1000, 900),
+    run(8, :steel_full, 1000, 900),
+  ]
+
+  // The roots of the rates are 0.2 and 0.4, and 2.706 / 0.04 is 67.65.
+  expect advised(runs, 9)
+    == NextTrial { plan: :narrow(4), condition: Place.epoxy_full.condition(), hours: 68 }
+}
+
+test "one suspect is checked against the build before it" {
+  runs = [run(0, :steel_full, 1000, 40), run(1, :steel_full, 1000, 160)]
+  expect advised(runs, 2)
+    == NextTrial { plan: :confirm(0, 1), condition: Place.steel_full.condition(), hours: 136 }
+}
+
+test "builds that share no condition are brought onto one" {
+  runs = [run(0, :epoxy_full, 500, 5), run(1, :steel_full, 500, 125)]
+  expect advised(runs, 2)
+    == NextTrial { plan: :look(0, 1), condition: Place.steel_full.condition(), hours: 127 }
+}
+
+test "with no faults to go by, the trial is as long as the driving so far" {
+  expect advised([run(0, :epoxy_full, 10, 0), run(1, :epoxy_full, 2.5, 0)], 2).hours == 13
+}
+
+test "a condition that's been ruled out gives way to one that hasn't" {
+  runs = [run(0, :epoxy_full, 900, 90), run(1, :epoxy_full, 900, 90), run(0, :steel_full, 10, 1)]
+  expect advised(runs, 2).condition == Place.steel_full.condition()
+}
+
+fn builds_of(plan: Plan) -> List<Size> {
+  match plan {
+    :narrow(build) => [build]
+    :confirm(older, newer) | :look(older, newer) => [older, newer]
+  }
+}
+
+test "the advice can always be followed" (samples: List<Sample>) {
+  runs = runs_of(samples)
+  if runs.all(one => one.tally.hours == 0) { return }
+  next = advised(runs, build_count)
+  expect next.hours >= 1 and builds_of(next.plan).all(build => build < build_count)
+  expect runs.any(one => one.condition == next.condition and one.tally.hours > 0)
+}
+
+// Runs each trial that's advised until one suspect is left. Returns none if that takes too long.
+fn follow_advice(edit rng: random.Rng, count: Size, culprit: Int, rise: F64) -> Int? {
+  // Most builds start with no driving at all.
+  var runs = history(edit rng, count, culprit, rise).filter(one => one.build % 8 == 0)
+  runs.push(drive(edit rng, 0, :epoxy_full, 20, Place.epoxy_full.per_hour))
+  for _ in 0..30 {
+    finding = Finding(runs, count)
+    if finding.suspects is some(span) and span.size() == 1 { return span.first }
+    next = next_trial(finding)
+    place =
+      Place.all.first_where(each => each.condition() == next.condition) else panic("it's known")
+    for build in builds_of(next.plan) {
+      per_hour = place.per_hour * if build >= culprit { rise } else { 1.0 }
+      runs.push(drive(edit rng, build, place, Hours(next.hours), per_hour))
+    }
+  }
+
+  none
+}
+
+test "following the advice finds a threefold rise among 32 builds" {
+  var rng = random.new(3), right = 0
+  for _ in 0..100 {
+    culprit = rng.between(1, 31)
+    found = follow_advice(edit rng, 32, culprit, 3.0) else panic("30 trials weren't enough")
+    if found == culprit { right += 1 }
+  }
+
+  expect right >= 95
+}
