@@ -40,28 +40,88 @@ fn weight_below(top: F64, score: F64) -> Size {
     else panic("scores are finite, and none is above the top")
 }
 
+// Says for each build whether its own driving tells anything about its rate of faults.
+fn evidence_by_build(all: [Series], build_count: Size) -> List<Bool> {
+  claim result.size == build_count
+  claim every build in 0..build_count {
+    if result[build] {
+      any one in all {
+        any run in one.runs { run.build == build }
+      }
+    }
+  }
+
+  var found = List.filled(build_count, false)
+  for one in all {
+    if not one.has_evidence() { continue }
+    for run in one.runs { found[run.build] = true }
+  }
+
+  found
+}
+
+fn driving_by_build(runs: [Run], build_count: Size) -> List<Tally> {
+  var totals = List.filled(build_count, tally.nothing)
+  for run in runs { totals[run.build] = totals[run.build].plus(run.tally) }
+  totals
+}
+
+spec fn was_driven(runs: [Run], build: Int) -> Bool {
+  any run in runs { run.build == build and run.tally.hours > 0 }
+}
+
+fn find_suspects(candidates: [Candidate], no_rise_weight: Size) -> Span? {
+  spec total = no_rise_weight + candidates.sum(candidate => candidate.weight)
+  claim if result is some(span) {
+    100 * candidates[span.first..span.last + 1].sum(candidate => candidate.weight) >= 95 * total
+  }
+
+  claim if result is some(span) { spans.is_supported(candidates, 0, span.first, span.last) }
+
+  // No more is asked of a span than that.
+  claim every first in 0..candidates.size {
+    every last in 0..candidates.size {
+      if spans.is_supported(candidates, (95 * total).ceil_div(100), first, last) {
+        result is some(span) and span.last - span.first <= last - first
+      }
+    }
+  }
+
+  total_weight = no_rise_weight + candidates.sum(candidate => candidate.weight)
+  spans.narrowest(candidates, (total_weight * confidence_percent).ceil_div(100))
+}
+
 pub fn Finding.new(runs: [Run], build_count: Size) -> Finding {
   require build_count >= 2
+
+  // A build that wasn't driven is never taken as the last good one, or as known to be bad. The
+  // suspects reach to a driven build on each side, or else to the end of the history.
+  claim if result.suspects is some(span) {
+    (span.first == 1 or was_driven(runs, span.first - 1))
+      and (span.last == build_count - 1 or was_driven(runs, span.last))
+  }
 
   all = series.by_condition(runs)
   build_scores = scores.by_build(all, build_count)
   (no_rise_weight, weights) = weigh(build_scores)
-  var builds = List.filled_by(build_count, at => Build {
-    driving: tally.nothing,
-    score: build_scores[at],
-    candidate: Candidate { weight: weights[at], has_evidence: false },
-  })
-
-  for one in all {
-    for run in one.runs {
-      edit build = builds[run.build]
-      build.driving = build.driving.plus(run.tally)
-      if one.has_evidence() { build.candidate.has_evidence = true }
-    }
+  evidence = evidence_by_build(all, build_count)
+  prove every one in all {
+    every run in one.runs { was_driven(runs, run.build) }
   }
 
-  needed = ((no_rise_weight + weights.sum()) * confidence_percent).ceil_div(100)
-  suspects = spans.narrowest(builds.map(build => build.candidate), needed)
+  prove every build in 0..build_count {
+    if evidence[build] { was_driven(runs, build) }
+  }
+
+  candidates =
+    List.filled_by(build_count, at => Candidate { weight: weights[at], has_evidence: evidence[at] })
+  suspects = find_suspects(candidates, no_rise_weight)
+
+  driving = driving_by_build(runs, build_count)
+  builds = List.filled_by(build_count, at => {
+    Build { driving: driving[at], score: build_scores[at], candidate: candidates[at] }
+  })
+
   Finding { builds, series: all, no_rise_weight, suspects }
 }
 

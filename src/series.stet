@@ -105,6 +105,10 @@ pub fn by_condition(runs: [Run]) -> List<Series> {
     )
   }
 
+  claim every series in result {
+    every run in series.runs { runs.has(run) }
+  }
+
   groups = runs.filter(run => run.tally.is_driven()).group_by(run => run.condition)
   var all = groups.map((condition, group) => Series(condition, group))
   all.sort_by(series => (series.condition.floor[..], series.condition.payload[..]))
