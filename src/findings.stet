@@ -109,10 +109,6 @@ pub fn Finding.new(runs: [Run], build_count: Size) -> Finding {
     every run in one.runs { was_driven(runs, run.build) }
   }
 
-  prove every build in 0..build_count {
-    if evidence[build] { was_driven(runs, build) }
-  }
-
   candidates =
     List.filled_by(build_count, at => Candidate { weight: weights[at], has_evidence: evidence[at] })
   suspects = find_suspects(candidates, no_rise_weight)

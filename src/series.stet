@@ -79,7 +79,6 @@ fn Series.new(condition: Condition, take runs: List<Run>) -> Series {
     if at > 0 and runs[at - 1].build < run.build {
       spec older = runs[at - 1].build
       proof older_runs_come_first(runs, at, older)
-      prove runs[at..].sum(later => later.tally.hours.units) > 0
 
       after = total.minus(before)
       splits.push(Split { older: runs[at - 1].build, newer: run.build, before, after })

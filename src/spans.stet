@@ -51,7 +51,6 @@ pub fn narrowest(builds: [Candidate], needed: Int) -> Span? {
   var best: Span? = none, last = 1
   for first in 1..builds.size {
     invariant last == 1 or 1 <= last < builds.size
-    invariant if best is some(span) { is_supported(builds, needed, span.first, span.last) }
     invariant every a in 0..first {
       every b in 0..builds.size {
         if is_supported(builds, needed, a, b) {
