@@ -98,6 +98,10 @@ pub fn by_condition(runs: [Run]) -> List<Series> {
   }
 
   claim every series in result {
+    result.count(other => other.condition == series.condition) == 1
+  }
+
+  claim every series in result {
     is_permutation(
       series.runs,
       runs.filter(run => run.tally.hours > 0).filter(run => run.condition == series.condition),
@@ -109,7 +113,14 @@ pub fn by_condition(runs: [Run]) -> List<Series> {
   }
 
   groups = runs.filter(run => run.tally.is_driven()).group_by(run => run.condition)
-  var all = groups.map((condition, group) => Series(condition, group))
+  var all = List<Series>()
+  for condition, group in groups {
+    invariant every series in all { not _rest.has(series.condition) }
+    invariant every series in all { all.count(other => other.condition == series.condition) == 1 }
+
+    all.push(Series(condition, group))
+  }
+
   all.sort_by(series => (series.condition.floor[..], series.condition.payload[..]))
   all
 }
