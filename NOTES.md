@@ -13,3 +13,19 @@
 4. A trial build comes before its final release, and build 10 comes after build 9.
 5. The span of suspects is the narrowest that the evidence supports, and nobody is blamed without that evidence.
 6. No row is dropped or rounded in silence. A row that can't be used stops the run, and is named.
+
+## Other rules
+- Builds, floors and payloads are matched by their exact spelling, after spaces at either end are trimmed. So `300kg` and `300 kg` are never compared, and `2.4.0-rc1` is a trial of `2.4.0` but not of `2.4`.
+- Column names and trial words can be in either case.
+- A trial word counts if it's a whole word after the label's first digit, and follows a digit, a space or one of `-._~`. Those separators don't affect the order of trial builds.
+- As in strverscmp, a number with a leading zero is read as a fraction, so `1.010` comes before `1.09`.
+- Hours have at most six decimal places. A file's hours can total about 9 trillion, and its faults about 9 quintillion.
+- Rows that repeat are separate trials, and are added up.
+- A blank name, or one with a control character, is refused. A row with no hours can leave its floor and payload blank.
+- A file is refused if it has fewer than two builds, or no driving time at all.
+- The oldest build is never a suspect, since there's nothing before it to compare with.
+- A build has "no evidence" if each condition that it was driven under has no other build or no fault. Like one that wasn't driven, it's a suspect just when the next build is, unless it's the oldest or the newest.
+- Of two spans that are equally narrow, the likelier is printed, and then the older.
+- Chances are rounded down, and none is shown above 99.9%.
+- With several suspects, the next trial is of the one that divides their chance most evenly. With one, it's of that build and the one before. With none, it's of the oldest and the newest.
+- That trial is under the condition that shows the likeliest rise best, or if none does, where the oldest and newest builds have been compared least. It's long enough to show that rise, or with no suspects a doubling, but no longer than the condition's hours so far, rounded up.
