@@ -30,6 +30,24 @@ test "a trial word in the product's name changes nothing" {
   expect_order(["prototype", "prototype-dev", "é1-rc1", "é1", "é1é"])
 }
 
+// These are spelled out again so that a change to the program's list is noticed.
+const documented_words: List<Text> = [
+  "alpha", "beta", "dev", "nightly", "pre", "preview", "rc", "snapshot", "test", "trial",
+]
+
+test "the trial words are those in README.md" { expect usual_trial_words == documented_words }
+
+test "each trial word counts in either case and after any separator" {
+  for word in documented_words {
+    for separator in ["", "-", ".", "_", "~", " "] {
+      for suffix in [word[..], word.upper_ascii()] {
+        expect oldest_first(["2.4", "2.4{separator}{suffix}", "2.3"], [])
+          == ["2.3", "2.4{separator}{suffix}", "2.4"]
+      }
+    }
+  }
+}
+
 test "the user can add trial words" {
   expect_order(["2.4", "2.4-field3"])
   expect_order(["2.4-field3", "2.4-rc1", "2.4"], ["Field"])
@@ -68,7 +86,57 @@ test "any release comes after its candidate" (pieces: List<Piece>, number: u8) {
   expect is_older("{release}-rc{number}", release)
 }
 
-test "labels with no trial word keep strverscmp's order" (a: List<Piece>, b: List<Piece>) {
+test "with no trial words at all, the order is strverscmp's" (a: List<Piece>, b: List<Piece>) {
   (first, second) = (spelled(a), spelled(b))
   expect Label(first, []).is_before(Label(second, [])) == Versions.is_before(first, second)
+}
+
+// However these are joined, they make no trial suffix. The words all come close to one.
+table PlainPiece | text: Str {
+  zero           | "0"
+  one            | "1"
+  nine           | "9"
+  point          | "."
+  dash           | "-"
+  hotfix         | "hotfix"
+  starts_alike   | "device"
+  ends_alike     | "src"
+  cut_short      | "bet"
+  after_plus     | "+test"
+}
+
+test "labels with no trial word keep strverscmp's order" (
+  a: List<PlainPiece>,
+  b: List<PlainPiece>,
+) {
+  first = "1{a.map(piece => piece.text).join("")}"
+  second = "1{b.map(piece => piece.text).join("")}"
+  expected = if Versions.is_before(second, first) { [second, first] } else { [first, second] }
+  expect oldest_first([first, second], []) == expected
+}
+
+// This runs past 9, where the order of digits and the order of numbers part.
+type Number = Int where 8 <= it <= 11
+type WordAt = Int where 0 <= it < 10
+
+data Version { major: Number, minor: Number, trial: (WordAt, Number)? }
+
+fn Version.label(self, product: Str) -> Text {
+  release = "{product}{@major}.{@minor}"
+  (word_at, number) = @trial else return release
+  "{release}-{documented_words[word_at]}{number}"
+}
+
+// The words are in alphabetical order, and a release comes after all of them.
+fn Version.age(self) -> (Int, Int, Int, Int) {
+  (word_at, number) = @trial else return (@major, @minor, documented_words.size, 0)
+  (@major, @minor, word_at, number)
+}
+
+type Releases = List<Version> where it.size <= 16
+
+test "versions go by their numbers, then by their trial suffixes" (versions: Releases) {
+  product = each("", "v", "test-rig-", "amr2 ")
+  expect oldest_first(versions.map(version => version.label(product)), [])
+    == versions.sorted_by(version => version.age()).map(version => version.label(product))
 }
