@@ -44,7 +44,9 @@ fn Label.new(text: Str, trial_words: [Text]) -> Label {
 
   var parts = List<Text>(), word = "", from = 0
   for (start, end) in found {
-    parts.push(word + text[from..start].trim_chars(separators))
+    // The first part has to stay as its release is spelled, even if that begins with a separator.
+    between = text[from..start].trim_end_chars(separators)
+    parts.push(if from == 0 { between } else { word + between.trim_start_chars(separators) })
     word = text[start..end].lower_ascii()
     from = end
   }

@@ -30,6 +30,11 @@ test "a trial word in the product's name changes nothing" {
   expect_order(["prototype", "prototype-dev", "é1-rc1", "é1", "é1é"])
 }
 
+test "a label can begin with a separator" {
+  expect_order([".8", ".9-rc1", ".9", ".10"])
+  expect_order(["_2.3", "_2.4-rc1", "_2.4"])
+}
+
 // These are spelled out again so that a change to the program's list is noticed.
 const documented_words: List<Text> = [
   "alpha", "beta", "dev", "nightly", "pre", "preview", "rc", "snapshot", "test", "trial",
@@ -81,8 +86,8 @@ test "any labels have one order" (spellings: Spellings) {
   }
 }
 
-test "any release comes after its candidate" (pieces: List<Piece>, number: u8) {
-  release = "1{spelled(pieces)}"
+test "any release comes after its candidate" (front: List<Piece>, back: List<Piece>, number: u8) {
+  release = "{spelled(front)}1{spelled(back)}"
   expect is_older("{release}-rc{number}", release)
 }
 
@@ -136,7 +141,7 @@ fn Version.age(self) -> (Int, Int, Int, Int) {
 type Releases = List<Version> where it.size <= 16
 
 test "versions go by their numbers, then by their trial suffixes" (versions: Releases) {
-  product = each("", "v", "test-rig-", "amr2 ")
+  product = each("", "v", "_", "test-rig-", "amr2 ")
   expect oldest_first(versions.map(version => version.label(product)), [])
     == versions.sorted_by(version => version.age()).map(version => version.label(product))
 }
