@@ -3,6 +3,7 @@
 // strverscmp puts a label before any longer one that begins with it, so 2.4 would come before
 // 2.4-rc1. To correct that, a label is cut before each trial suffix. strverscmp compares the parts,
 // and the label that runs out of parts first is the later one.
+import unicode
 import ./versions { Versions }
 
 const usual_trial_words: List<Text> = [
@@ -28,7 +29,10 @@ fn find_trial_words(text: Str, trial_words: [Text]) -> List<(Size, Size)> {
     }
 
     is_suffix = text[at - 1].is_digit() or separators.has(text[at - 1])
-    if is_suffix and trial_words.any(word => word.equals_no_case_ascii(text[at..end])) {
+    is_whole = text.bytes.decode_char(end) is not some((next, _)) or not unicode.is_letter(next)
+    if is_suffix
+        and is_whole
+        and trial_words.any(word => word.equals_no_case_ascii(text[at..end])) {
       found.push((at, end))
     }
 

@@ -35,6 +35,10 @@ test "a label can begin with a separator" {
   expect_order(["_2.3", "_2.4-rc1", "_2.4"])
 }
 
+test "a word that goes on in another alphabet isn't a trial word" {
+  expect_order(["2.4-rc–1", "2.4", "2.4-testé"])
+}
+
 // These are spelled out again so that a change to the program's list is noticed.
 const documented_words: List<Text> = [
   "alpha", "beta", "dev", "nightly", "pre", "preview", "rc", "snapshot", "test", "trial",
