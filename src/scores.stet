@@ -35,18 +35,38 @@ pub fn of_split(split: Split) -> F64 {
   score - F64(rises.size).ln()
 }
 
+// A sum that keeps what each addition rounds off, so that a huge amount can be added and taken off
+// again without losing the small ones.
+data CompensatedSum { rounded: F64 = 0.0, lost: F64 = 0.0 }
+
+fn CompensatedSum.add(edit self, amount: F64) {
+  (larger, smaller) = if @rounded.abs() >= amount.abs() {
+    (@rounded, amount)
+  } else {
+    (amount, @rounded)
+  }
+
+  @rounded = larger + smaller
+  @lost += (larger - @rounded) + smaller
+}
+
 // Returns, for each build, the sum of `value` over the splits that cover it. A split is added at
 // one end and taken off at the other, so a long one costs no more than a short one.
 fn sum_by_build(splits: [Split], build_count: Size, value: fn(Split) -> F64) -> List<F64> {
-  var sums = List.filled(build_count + 1, 0.0)
+  var changes = List.filled(build_count + 1, CompensatedSum {})
   for split in splits {
     amount = value(split)
-    sums[split.older + 1] += amount
-    sums[split.newer + 1] -= amount
+    changes[split.older + 1].add(amount)
+    changes[split.newer + 1].add(-amount)
   }
 
-  sums.truncate(build_count)
-  for build in 1..build_count { sums[build] += sums[build - 1] }
+  var sums = List<F64>(), so_far = CompensatedSum {}
+  for change in changes[..build_count] {
+    so_far.add(change.rounded)
+    so_far.add(change.lost)
+    sums.push(so_far.rounded + so_far.lost)
+  }
+
   sums
 }
 

@@ -126,3 +126,37 @@ test "a condition's own pace doesn't matter" (samples: List<Sample>) {
   slowed_scores = scores_of(slowed)
   for build, score in scores_of(runs) { expect are_near(score, slowed_scores[build]) }
 }
+
+// A condition in which only the two oldest builds were driven.
+fn on_gravel(first_faults: Int, second_faults: Int) -> List<Run> {
+  var runs: List<Run> = [
+    run(0, :epoxy_full, 100, first_faults),
+    run(1, :epoxy_full, 100, second_faults),
+  ]
+  for edit one in runs { one.condition.floor = "gravel" }
+  runs
+}
+
+test "a huge count on one floor doesn't make a rise on another" {
+  runs = [
+    run(0, :epoxy_full, 100, 40),
+    run(2, :epoxy_full, 100, 2),
+    run(2, :steel_full, 100, 5),
+    run(3, :steel_full, 100, 5),
+  ]
+
+  expect score_of(on_gravel(9_000_000_000_000_000_000, 0) + runs, 3) < 0.0
+}
+
+test "a condition's faults don't move the scores of builds after its last" (
+  samples: List<Sample>,
+  digits: u8,
+) {
+  many = 9 * Int(10).pow(Int(digits) % 19)
+  runs = runs_of(samples)
+  expected = scores_of(on_gravel(1, 1) + runs)
+  for gravel in [on_gravel(many, 0), on_gravel(0, many)] {
+    actual = scores_of(gravel + runs)
+    for build in 2..build_count { expect are_near(actual[build], expected[build]) }
+  }
+}
