@@ -43,6 +43,8 @@ fn find_trial_words(text: Str, trial_words: [Text]) -> List<(Size, Size)> {
 }
 
 fn Label.new(text: Str, trial_words: [Text]) -> Label {
+  claim result.text == text
+
   found = find_trial_words(text, trial_words)
   if found.is_empty() { return Label { text, parts: [text] } }
 
@@ -76,6 +78,8 @@ fn Label.is_before(self, other: Label) -> Bool {
 
 // `extra_trial_words` mark a trial build too, as "field" does in 2.4-field3.
 pub fn oldest_first(builds: [Text], extra_trial_words: [Text]) -> List<Text> {
+  claim is_permutation(result, builds)
+
   trial_words = usual_trial_words + extra_trial_words
   var labels = builds.map(build => Label(build, trial_words))
   labels.sort_with((a, b) => a.is_before(b))

@@ -1,0 +1,34 @@
+import ./samples { Sample, runs_of }
+
+// These are oldest first, which is neither the order of their spelling nor strverscmp's.
+const names: List<Text> = ["1.9", "1.10-field2", "1.10-rc9", "1.10-rc10", "1.10", "1.10.1"]
+
+fn rows_of(runs: [Run]) -> List<Trial> {
+  runs.map(run => Trial { build: names[run.build], condition: run.condition, tally: run.tally })
+}
+
+test "each row becomes a run at its label's place in the order" (samples: List<Sample>) {
+  none_driven = samples.map(sample => Sample { ..sample, tenths_of_hours: 0 })
+  rows = rows_of(runs_of(if each(false, true) { none_driven } else { samples }))
+  builds = names.filter(name => rows.any(row => row.build == name))
+  if builds.size < 2 {
+    expect History(rows, ["field"]) fails TooLittle.builds
+  } else if rows.all(row => row.tally.hours == 0) {
+    expect History(rows, ["field"]) fails TooLittle.driving
+  } else {
+    runs = rows.map(row => Run {
+      build: builds.find(row.build) else panic("it's listed"),
+      condition: row.condition,
+      tally: row.tally,
+    })
+
+    expect History(rows, ["field"]) == History { builds, runs }
+  }
+}
+
+test "a repeated row is kept, and so is a build that wasn't driven" {
+  driven = samples.run(4, :epoxy_full, 1.5, 2)
+  idle = samples.run(0, :epoxy_full, 0, 0)
+  runs: List<Run> = [Run { ..driven, build: 1 }, idle, Run { ..driven, build: 1 }]
+  expect History(rows_of([driven, idle, driven]), []) == History { builds: ["1.9", "1.10"], runs }
+}
