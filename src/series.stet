@@ -27,6 +27,17 @@ pub type Series {
   claim is_total(@total, @runs)
   claim every split in @splits { adds_up(split, @total) }
   claim every split in @splits { divides(split, @runs) }
+  // **No split is missed.** There's just one wherever a build has driving before it and from it on.
+  claim every build: Int { has_one_split_if_due(@splits, @runs, build) }
+
+pub spec fn has_both_sides(runs: [Run], build: Int) -> Bool {
+  runs.any(run => run.build < build) and runs.any(run => run.build >= build)
+}
+
+spec fn has_one_split_if_due(splits: [Split], runs: [Run], build: Int) -> Bool {
+  splits.count(split => split.older < build <= split.newer)
+    == if has_both_sides(runs, build) { 1 } else { 0 }
+}
 
 spec fn is_total(total: Tally, runs: [Run]) -> Bool {
   total.hours.units == runs.sum(run => run.tally.hours.units)
@@ -75,6 +86,10 @@ fn Series.new(condition: Condition, take runs: List<Run>) -> Series {
     invariant every split in splits { split.before.hours > 0 and split.after.hours > 0 }
     invariant every split in splits { adds_up(split, total) }
     invariant every split in splits { divides(split, runs) }
+    invariant every build: Int {
+      splits.count(split => split.older < build <= split.newer)
+        == if at > 0 and runs[0].build < build <= runs[at - 1].build { 1 } else { 0 }
+    }
 
     if at > 0 and runs[at - 1].build < run.build {
       spec older = runs[at - 1].build
@@ -127,8 +142,29 @@ pub fn by_condition(runs: [Run]) -> List<Series> {
 
 // Returns none unless this series has driving time both before `build` and from it on.
 pub fn Series.split_at(self, build: Int) -> Split? {
+  claim (result is not none) == has_both_sides(@runs, build)
+  claim if result is some(split) {
+    is_total(split.before, @runs.filter(run => run.build < build))
+      and is_total(split.after, @runs.filter(run => run.build >= build))
+  }
+
+  proof filter_sum(@runs, run => run.build < build, run => run.tally.hours.units)
+  proof filter_sum(@runs, run => run.build < build, run => run.tally.faults)
+  prove @runs.filter(run => not (run.build < build)) == @runs.filter(run => run.build >= build)
+
   @splits.first_where(split => split.covers(build))
 }
 
 // A series with just one build, or with no faults, can't show where a fault became more common.
-pub fn Series.has_evidence(self) -> Bool { not @splits.is_empty() and @total.faults > 0 }
+pub fn Series.has_evidence(self) -> Bool {
+  claim result
+    == (@runs.any(run => run.build != @runs[0].build) and @runs.any(run => run.tally.faults > 0))
+
+  prove every run in @runs {
+    if run.build != @runs[0].build { not @splits.is_empty() }
+  } by {
+    prove has_one_split_if_due(@splits, @runs, max(run.build, @runs[0].build))
+  }
+
+  not @splits.is_empty() and @total.faults > 0
+}
