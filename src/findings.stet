@@ -40,24 +40,82 @@ fn weight_below(top: F64, score: F64) -> Size {
     else panic("scores are finite, and none is above the top")
 }
 
+// A build's own driving tells something about its rate of faults if some of it was under a
+// condition that has another build and a fault.
+spec fn has_evidence(runs: [Run], build: Int) -> Bool {
+  any run in runs {
+    run.build == build
+      and run.tally.hours > 0
+      and series.can_show_a_rise(series.driven_under(runs, run.condition))
+  }
+}
+
+spec fn is_in_telling_series(all: [Series], build: Int) -> Bool {
+  any one in all {
+    series.can_show_a_rise(one.runs) and one.runs.any(run => run.build == build)
+  }
+}
+
 // Says for each build whether its own driving tells anything about its rate of faults.
 fn evidence_by_build(all: [Series], build_count: Size) -> List<Bool> {
   claim result.size == build_count
-  claim every build in 0..build_count {
-    if result[build] {
-      any one in all {
-        any run in one.runs { run.build == build }
+  claim every build in 0..build_count { result[build] == is_in_telling_series(all, build) }
+
+  var found = List.filled(build_count, false)
+  for at, one in all {
+    invariant found.size == build_count
+    invariant every build in 0..build_count {
+      found[build] == is_in_telling_series(all[..at], build)
+    }
+
+    if not one.has_evidence() { continue }
+    for done, run in one.runs {
+      invariant found.size == build_count
+      invariant every build in 0..build_count {
+        found[build]
+          == (is_in_telling_series(all[..at], build)
+            or one.runs[..done].any(each => each.build == build))
       }
+
+      found[run.build] = true
     }
   }
 
-  var found = List.filled(build_count, false)
-  for one in all {
-    if not one.has_evidence() { continue }
-    for run in one.runs { found[run.build] = true }
+  found
+}
+
+proof fn same_runs_show_the_same(a: [Run], b: [Run]) {
+  require is_permutation(a, b)
+  claim series.can_show_a_rise(a) == series.can_show_a_rise(b)
+
+  permutation_has_same_items(a, b)
+}
+
+proof fn series_hold_the_evidence(runs: [Run], all: [Series], build: Int) {
+  require every run in runs {
+    if run.tally.hours > 0 { all.any(one => one.condition == run.condition) }
   }
 
-  found
+  require every one in all {
+    is_permutation(one.runs, series.driven_under(runs, one.condition))
+  }
+
+  claim is_in_telling_series(all, build) == has_evidence(runs, build)
+
+  prove every one in all {
+    series.can_show_a_rise(one.runs)
+      == series.can_show_a_rise(series.driven_under(runs, one.condition))
+  } by {
+    same_runs_show_the_same(one.runs, series.driven_under(runs, one.condition))
+  }
+
+  prove every one in all {
+    one.runs.any(run => run.build == build) == runs.any(
+      run => run.build == build and run.tally.hours > 0 and run.condition == one.condition
+    )
+  } by {
+    permutation_has_same_items(one.runs, series.driven_under(runs, one.condition))
+  }
 }
 
 fn driving_by_build(runs: [Run], build_count: Size) -> List<Tally> {
@@ -94,6 +152,9 @@ fn find_suspects(candidates: [Candidate], no_rise_weight: Size) -> Span? {
 pub fn Finding.new(runs: [Run], build_count: Size) -> Finding {
   require build_count >= 2
 
+  claim result.builds.size == build_count
+  claim every at, build in result.builds { build.candidate.has_evidence == has_evidence(runs, at) }
+
   // A build that wasn't driven is never taken as the last good one, or as known to be bad. The
   // suspects reach to a driven build on each side, or else to the end of the history.
   claim if result.suspects is some(span) {
@@ -105,8 +166,8 @@ pub fn Finding.new(runs: [Run], build_count: Size) -> Finding {
   build_scores = scores.by_build(all, build_count)
   (no_rise_weight, weights) = weigh(build_scores)
   evidence = evidence_by_build(all, build_count)
-  prove every one in all {
-    every run in one.runs { was_driven(runs, run.build) }
+  prove every at in 0..build_count { evidence[at] == has_evidence(runs, at) } by {
+    series_hold_the_evidence(runs, all, at)
   }
 
   candidates =

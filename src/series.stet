@@ -39,7 +39,7 @@ spec fn has_one_split_if_due(splits: [Split], runs: [Run], build: Int) -> Bool {
     == if has_both_sides(runs, build) { 1 } else { 0 }
 }
 
-spec fn is_total(total: Tally, runs: [Run]) -> Bool {
+pub spec fn is_total(total: Tally, runs: [Run]) -> Bool {
   total.hours.units == runs.sum(run => run.tally.hours.units)
     and total.faults == runs.sum(run => run.tally.faults)
 }
@@ -117,10 +117,7 @@ pub fn by_condition(runs: [Run]) -> List<Series> {
   }
 
   claim every series in result {
-    is_permutation(
-      series.runs,
-      runs.filter(run => run.tally.hours > 0).filter(run => run.condition == series.condition),
-    )
+    is_permutation(series.runs, driven_under(runs, series.condition))
   }
 
   claim every series in result {
@@ -155,10 +152,19 @@ pub fn Series.split_at(self, build: Int) -> Split? {
   @splits.first_where(split => split.covers(build))
 }
 
-// A series with just one build, or with no faults, can't show where a fault became more common.
+// Runs of just one build, or with no faults, can't show where a fault became more common.
+pub spec fn can_show_a_rise(runs: [Run]) -> Bool {
+  runs.any(run => runs.any(other => other.build != run.build))
+    and runs.any(run => run.tally.faults > 0)
+}
+
+// The runs that have driving time under this condition.
+pub spec fn driven_under(runs: [Run], condition: Condition) -> List<Run> {
+  runs.filter(run => run.tally.hours > 0).filter(run => run.condition == condition)
+}
+
 pub fn Series.has_evidence(self) -> Bool {
-  claim result
-    == (@runs.any(run => run.build != @runs[0].build) and @runs.any(run => run.tally.faults > 0))
+  claim result == can_show_a_rise(@runs)
 
   prove every run in @runs {
     if run.build != @runs[0].build { not @splits.is_empty() }
