@@ -12,11 +12,34 @@ pub data Build {
   candidate: Candidate,
 }
 
-pub data Finding {
-  builds: List<Build>,  // oldest first
-  series: List<Series>,
-  no_rise_weight: Size,
-  suspects: Span?,  // none if the evidence doesn't show a rise
+pub type Finding {
+  pub readonly builds: List<Build>,  // oldest first
+  pub readonly series: List<Series>,
+  pub readonly no_rise_weight: Size,
+  pub readonly suspects: Span?,  // none if the evidence doesn't show a rise
+}
+  // **Nobody is blamed without evidence.** The suspects hold 95% of the weight.
+  claim if @suspects is some(span) {
+    may_be_named(@builds, @no_rise_weight, span.first, span.last)
+  }
+  // **The narrowest span.** If any span may be named, then one that's no wider is.
+  claim every first in 0..@builds.size {
+    every last in 0..@builds.size {
+      if may_be_named(@builds, @no_rise_weight, first, last) {
+        @suspects is some(span) and span.last - span.first <= last - first
+      }
+    }
+  }
+
+spec fn summed_weight(builds: [Build]) -> Int { builds.sum(build => build.candidate.weight) }
+
+// A span has to hold 95% of all the weight, and can't part a build with no evidence from the next.
+spec fn may_be_named(builds: [Build], no_rise_weight: Int, first: Int, last: Int) -> Bool {
+  1 <= first <= last < builds.size
+    and (first == 1 or builds[first - 1].candidate.has_evidence)
+    and (last == builds.size - 1 or builds[last].candidate.has_evidence)
+    and 100 * summed_weight(builds[first..last + 1])
+      >= 95 * (no_rise_weight + summed_weight(builds))
 }
 
 // The weight of the likeliest explanation. Weights are whole numbers so that their sums are exact.
@@ -119,8 +142,21 @@ proof fn series_hold_the_evidence(runs: [Run], all: [Series], build: Int) {
 }
 
 fn driving_by_build(runs: [Run], build_count: Size) -> List<Tally> {
+  claim result.size == build_count
+  claim every build in 0..build_count {
+    series.is_total(result[build], runs.filter(run => run.build == build))
+  }
+
   var totals = List.filled(build_count, tally.nothing)
-  for run in runs { totals[run.build] = totals[run.build].plus(run.tally) }
+  for at, run in runs {
+    invariant totals.size == build_count
+    invariant every build in 0..build_count {
+      series.is_total(totals[build], runs[..at].filter(each => each.build == build))
+    }
+
+    totals[run.build] = totals[run.build].plus(run.tally)
+  }
+
   totals
 }
 
@@ -153,6 +189,11 @@ pub fn Finding.new(runs: [Run], build_count: Size) -> Finding {
   require build_count >= 2
 
   claim result.builds.size == build_count
+  claim result.series == series.by_condition(runs)
+  claim every at, build in result.builds {
+    series.is_total(build.driving, runs.filter(run => run.build == at))
+  }
+
   claim every at, build in result.builds { build.candidate.has_evidence == has_evidence(runs, at) }
 
   // A build that wasn't driven is never taken as the last good one, or as known to be bad. The
@@ -179,14 +220,30 @@ pub fn Finding.new(runs: [Run], build_count: Size) -> Finding {
     Build { driving: driving[at], score: build_scores[at], candidate: candidates[at] }
   })
 
+  prove builds.map(build => build.candidate) == candidates
+  prove every first in 0..build_count {
+    every last in 0..build_count {
+      may_be_named(builds, no_rise_weight, first, last) == spans.is_supported(
+        candidates,
+        (95 * (no_rise_weight + candidates.sum(candidate => candidate.weight))).ceil_div(100),
+        first,
+        last,
+      )
+    }
+  }
+
   Finding { builds, series: all, no_rise_weight, suspects }
 }
 
 pub fn Finding.weight_of(self, span: Span) -> Int {
+  claim result == summed_weight(@builds[span.first..span.last + 1])
+
   @builds[span.first..span.last + 1].sum(build => build.candidate.weight)
 }
 
 pub fn Finding.total_weight(self) -> Int {
+  claim result == @no_rise_weight + summed_weight(@builds)
+
   @no_rise_weight + @builds.sum(build => build.candidate.weight)
 }
 
