@@ -77,6 +77,7 @@ fn total_of(runs: [Run]) -> Tally {
 fn Series.new(condition: Condition, take runs: List<Run>) -> Series {
   proved require every run in runs { run.condition == condition and run.tally.hours > 0 }
   claim result.condition == condition and is_permutation(result.runs, old runs)
+  claim is_total(result.total, old runs)
 
   runs.sort_by_int(run => run.build)
   total = total_of(runs)
@@ -105,6 +106,12 @@ fn Series.new(condition: Condition, take runs: List<Run>) -> Series {
   Series { condition, runs, total, splits }
 }
 
+// The totals of the series add up to that of the runs.
+pub spec fn hold_all_of(all: [Series], runs: [Run]) -> Bool {
+  all.sum(series => series.total.hours.units) == runs.sum(run => run.tally.hours.units)
+    and all.sum(series => series.total.faults) == runs.sum(run => run.tally.faults)
+}
+
 // Leaves out the runs that have no driving time. The series are in order of floor and payload.
 pub fn by_condition(runs: [Run]) -> List<Series> {
   // Each run with driving time is counted once, in the one series for its condition.
@@ -124,11 +131,24 @@ pub fn by_condition(runs: [Run]) -> List<Series> {
     every run in series.runs { runs.has(run) }
   }
 
-  groups = runs.filter(run => run.tally.is_driven()).group_by(run => run.condition)
+  claim hold_all_of(result, runs)
+
+  driven = runs.filter(run => run.tally.is_driven())
+  groups = driven.group_by(run => run.condition)
+  proof sum_by_groups(driven, run => run.condition, groups, run => run.tally.hours.units)
+  proof sum_by_groups(driven, run => run.condition, groups, run => run.tally.faults)
+  prove driven.sum(run => run.tally.hours.units) == runs.sum(run => run.tally.hours.units)
+  prove driven.sum(run => run.tally.faults) == runs.sum(run => run.tally.faults)
+
   var all = List<Series>()
   for condition, group in groups {
     invariant every series in all { not _rest.has(series.condition) }
     invariant every series in all { all.count(other => other.condition == series.condition) == 1 }
+    invariant all.size <= groups.size
+    invariant all.sum(series => series.total.hours.units)
+      == groups.entry_list()[..all.size].sum(entry => entry.value.sum(run => run.tally.hours.units))
+    invariant all.sum(series => series.total.faults)
+      == groups.entry_list()[..all.size].sum(entry => entry.value.sum(run => run.tally.faults))
 
     all.push(Series(condition, group))
   }

@@ -2,7 +2,8 @@
 
 pub type Hours = Decimal(6)
 
-pub data Tally { hours: Hours, faults: Int } where hours >= 0, faults >= 0
+// Faults come only with driving time, so leaving out what wasn't driven loses none of them.
+pub data Tally { hours: Hours, faults: Int } where hours >= 0, faults >= 0, hours > 0 or faults == 0
 
 pub const nothing = Tally { hours: 0, faults: 0 }
 
