@@ -1,5 +1,6 @@
 // Words a finding for the person who ran the trials.
 import unicode
+import ./accounts { Account, LeftOut, Sides }
 import ./advice { NextTrial }
 import ./findings { Build, Finding, confidence_percent }
 import ./spans { Span }
@@ -85,40 +86,35 @@ fn build_table(labels: [Text], finding: Finding) -> Text {
   unicode.format_table(rows, [:left, :right, :right, :right, :right])
 }
 
-// Accounts for all of the driving at one split: each condition is either used or left out.
-fn split_table(label: Str, finding: Finding, build: Int) -> Text {
+fn sides_row(floor: Str, payload: Str, sides: Sides) -> List<Text> {
+  names: List<Text> = [floor, payload]
+  names + cells(sides.before) + cells(sides.after) + cells(sides.total)
+}
+
+fn left_out_text(line: LeftOut) -> Text {
+  "Left out: {condition_text(line.condition)}, driven only {line.side.name} the split "
+    + "({hours_text(line.total.hours)} h, {line.total.faults.with_noun("fault", "faults")})\n"
+}
+
+fn split_table(label: Str, account: Account) -> Text {
   var rows: List<List<Text>> = [
     ["", "", "Before", "", "After", "", "Used"],
     ["Floor", "Payload", "hours", "faults", "hours", "faults", "hours", "faults"],
   ]
 
-  var before = tally.nothing, after = tally.nothing, used = tally.nothing, left_out = ""
-  for series in finding.series {
-    split = series.split_at(build) else {
-      side = if series.runs[0].build < build { "before" } else { "after" }
-      left_out.add("Left out: {condition_text(series.condition)}, driven only {side} the split ")
-      left_out.add(
-        "({hours_text(series.total.hours)} h, {series.total.faults.with_noun("fault", "faults")})\n"
-      )
-      continue
-    }
-
-    names: List<Text> = [series.condition.floor, series.condition.payload]
-    rows.push(names + cells(split.before) + cells(split.after) + cells(series.total))
-    before = before.plus(split.before)
-    after = after.plus(split.after)
-    used = used.plus(series.total)
+  for row in account.used {
+    rows.push(sides_row(row.condition.floor, row.condition.payload, row.sides))
   }
 
-  names: List<Text> = ["Total", ""]
-  rows.push(names + cells(before) + cells(after) + cells(used))
+  rows.push(sides_row("Total", "", account.used_total))
   grid = unicode.format_table(rows, [:left, :left, :right, :right, :right, :right, :right, :right])
+  left_out = account.left_out.map(left_out_text).join("")
   "The split just before {label} scores highest:\n{grid}{left_out}"
 }
 
 pub fn write(labels: [Text], finding: Finding, next: NextTrial) -> Text {
   split = if finding.likeliest() is some(build) {
-    split_table(labels[build], finding, build)
+    split_table(labels[build], Account(finding.series, build))
   } else {
     "No split can be scored: no floor and payload has both a fault and two builds driven.\n"
   }
