@@ -1,7 +1,4 @@
-import ./samples { Sample, runs_of }
-
-// These are oldest first, which is neither the order of their spelling nor strverscmp's.
-const names: List<Text> = ["1.9", "1.10-field2", "1.10-rc9", "1.10-rc10", "1.10", "1.10.1"]
+import ./samples { Sample, names, runs_of }
 
 fn rows_of(runs: [Run]) -> List<Trial> {
   runs.map(run => Trial { build: names[run.build], condition: run.condition, tally: run.tally })

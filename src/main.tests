@@ -1,5 +1,7 @@
 // These tests run the real main on a simulated machine.
 import server/scenarios { CommandResult, run_command, write_file }
+import ./samples { Place, Sample, build_count, names, runs_of }
+import ./series { Run }
 
 const header = "build,floor,payload,hours,faults\n"
 const example: [u8] = embed "../examples/trials.csv"
@@ -76,5 +78,158 @@ test "--trial-suffix adds a word" with scenarios {
     expect first_line("", rows).starts_with("No suspects yet")
     expect first_line("--trial-suffix field", rows) == "Suspect: 1.0 (99.9% chance)"
     expect run_command("--trial-suffix field2").exit_code == 2
+  })
+}
+
+// The rest of this file checks whole reports against the rows that they came from.
+
+// Returns the report's summary, its table of builds and its split, as lines with single spaces.
+// Every build is listed in the file, so a run's position is its place in the report.
+fn report_of(runs: [Run]) -> List<List<Text>> {
+  var input: Text = header
+  for run in runs {
+    (place, counts) = (run.condition, run.tally)
+    input.add("{names[run.build]},{place.floor},{place.payload},{counts.hours},{counts.faults}\n")
+  }
+
+  for name in names { input.add("{name},,,0,0\n") }
+  outcome = run_command("--trial-suffix field", input: input)
+  expect outcome.exit_code == 0 and outcome.stderr == ""
+  outcome.stdout.split_text("\n\n")
+    .map(part => part.lines().map(line => line.words().list().join(" ")))
+}
+
+fn hours(runs: [Run]) -> Text {
+  runs.sum(run => run.tally.hours).text().without_trailing_zeros()
+}
+
+fn faults(runs: [Run]) -> Int { runs.sum(run => run.tally.faults) }
+
+fn like(runs: [Run], place: Place) -> List<Run> {
+  runs.filter(run => run.condition == place.condition() and run.tally.hours > 0)
+}
+
+fn is_telling(runs: [Run]) -> Bool {
+  faults(runs) > 0 and runs.any(run => run.build != runs[0].build)
+}
+
+fn has_evidence(runs: [Run], build: Int) -> Bool {
+  Place.all.any(
+    place => is_telling(like(runs, place)) and like(runs, place).any(run => run.build == build)
+  )
+}
+
+// Returns the first and the last suspect that the report's first line names.
+fn named_suspects(line: Str) -> (Int, Int)? {
+  position = match line.words().list() {
+    ["Suspect:", name, ..] => (names.find(name), names.find(name))
+    ["Suspects:", first, "to", last, ..] => (names.find(first), names.find(last))
+    else => return none
+  }
+
+  (some(first), some(last)) = position else panic("it names a build that isn't in the file")
+  (first, last)
+}
+
+// Rounds down to a tenth of a percent.
+fn percent(part: Int, whole: Int) -> Text {
+  tenths = min(part * 1000 / whole, 999)
+  if tenths == 0 { "<0.1%" } else { "{(F64(tenths) / 10.0).to_fixed(1)}%" }
+}
+
+// The scores and weights come from `finding`, since they have their own models.
+fn expect_builds(lines: [Text], runs: [Run], finding: Finding, suspects: (Int, Int)?) {
+  expect lines.size == 1 + build_count
+  for at, build in finding.builds {
+    own = runs.filter(run => run.build == at and run.tally.hours > 0)
+    var remarks = List<Text>()
+    if suspects is some((first, last)) and first <= at <= last { remarks.push("suspect") }
+    if not has_evidence(runs, at) {
+      remarks.push(if own.is_empty() { "not driven" } else { "no evidence" })
+    }
+
+    driving = if own.is_empty() { "0 -" } else { "{hours(own)} {faults(own)}" }
+    score = build.score.map(
+      natural => (natural * F64(1).exp().log10()).to_fixed(1).replace("-0.0", "0.0")
+    ) else "-"
+    chance = if at == 0 { "-" } else { percent(build.candidate.weight, finding.total_weight()) }
+    expect lines[1 + at] == "{names[at]} {driving} {score} {chance} {remarks.join(", ")}".trim()
+  }
+}
+
+fn expect_verdict(line: Str, finding: Finding) {
+  weights = finding.builds.map(build => build.candidate.weight)
+  whole = finding.no_rise_weight + weights.sum()
+  span = finding.suspects else {
+    rise = percent(weights.sum(), whole)
+    expect line == "No suspects yet: the chance of a rise is {rise}, and it takes 95% to name any."
+    return
+  }
+
+  held = weights[span.first..span.last + 1]
+  count = if held.size == 1 { "" } else { "{held.size} builds, " }
+  expect named_suspects(line) == (span.first, span.last)
+  expect line.ends_with(" ({count}{percent(held.sum(), whole)} chance)")
+}
+
+fn sides(runs: [Run], build: Int) -> Text {
+  groups = [
+    runs.filter(run => run.build < build),
+    runs.filter(run => run.build >= build),
+    copy runs,
+  ]
+  groups.map(group => "{hours(group)} {faults(group)}").join(" ")
+}
+
+fn plain_split(runs: [Run], build: Int) -> List<Text> {
+  var lines: List<Text> = [
+    "The split just before {names[build]} scores highest:",
+    "Before After Used",
+    "Floor Payload hours faults hours faults hours faults",
+  ]
+
+  var used = List<Run>(), left_out = List<Text>()
+  for place in Place.all.sorted_by(each => (each.floor, each.payload)) {
+    group = like(runs, place)
+    older_count = group.count(run => run.build < build)
+    if 0 < older_count < group.size {
+      lines.push("{place.floor} {place.payload} {sides(group, build)}")
+      used.extend(group)
+    } else if not group.is_empty() {
+      side = if older_count > 0 { "before" } else { "after" }
+      left_out.push(
+        "Left out: floor {place.floor} with payload {place.payload}, driven only {side} the split "
+          + "({hours(group)} h, {faults(group).with_noun("fault", "faults")})"
+      )
+    }
+  }
+
+  lines.push("Total {sides(used, build)}")
+  lines + left_out
+}
+
+fn expect_split(lines: [Text], runs: [Run], finding: Finding) {
+  highest = finding.builds.filter_map(build => build.score).max() else {
+    expect not Place.all.any(place => is_telling(like(runs, place)))
+    expect lines
+      == ["No split can be scored: no floor and payload has both a fault and two builds driven."]
+    return
+  }
+
+  build = finding.builds.find_last_where(each => each.score == highest) else panic("it's one's")
+  expect lines == plain_split(runs, build)
+}
+
+type FewSamples = List<Sample> where it.size <= 16
+
+test "the printed report agrees with the file's rows" (samples: FewSamples) with scenarios {
+  runs = runs_of(samples)
+  if runs.all(run => run.tally.hours == 0) { return }
+  with_tool(() => {
+    [summary, builds, split] = report_of(runs) else panic("a report has three parts")
+    finding = Finding(runs, build_count)
+    expect_verdict(summary[0], finding)
+    expect_builds(builds, runs, finding, named_suspects(summary[0]))
+    expect_split(split, runs, finding)
   })
 }

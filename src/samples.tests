@@ -19,6 +19,10 @@ pub fn run(build: Size, place: Place, hours: Hours, faults: Int) -> Run {
 
 pub const build_count = 6
 
+// Labels for those builds, if "field" is a trial word. They're oldest first, which is neither the
+// order of their spelling nor strverscmp's.
+pub const names: List<Text> = ["1.9", "1.10-field2", "1.10-rc9", "1.10-rc10", "1.10", "1.10.1"]
+
 pub type Build = Int where 0 <= it < build_count
 
 // A run to generate. With few builds and places, two often share one.
