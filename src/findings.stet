@@ -22,11 +22,12 @@ pub type Finding {
   claim if @suspects is some(span) {
     may_be_named(@builds, @no_rise_weight, span.first, span.last)
   }
-  // **The narrowest span.** If any span may be named, then one that's no wider is.
+  // **The narrowest span.** If any span may be named, then one that's at least as good is.
   claim every first in 0..@builds.size {
     every last in 0..@builds.size {
       if may_be_named(@builds, @no_rise_weight, first, last) {
-        @suspects is some(span) and span.last - span.first <= last - first
+        @suspects is some(span)
+          and spans.is_no_worse(span, @builds.map(build => build.candidate), first, last)
       }
     }
   }
@@ -176,7 +177,7 @@ fn find_suspects(candidates: [Candidate], no_rise_weight: Size) -> Span? {
   claim every first in 0..candidates.size {
     every last in 0..candidates.size {
       if spans.is_supported(candidates, (95 * total).ceil_div(100), first, last) {
-        result is some(span) and span.last - span.first <= last - first
+        result is some(span) and spans.is_no_worse(span, candidates, first, last)
       }
     }
   }

@@ -36,13 +36,25 @@ spec fn none_end_before(builds: [Candidate], needed: Int, first: Int, end: Int) 
   }
 }
 
-// Of spans that are equally narrow, this returns the heaviest, and then the oldest.
+// The narrower span is preferred. Of two that are equally narrow it's the heavier, and then the
+// older.
+pub spec fn is_no_worse(span: Span, builds: [Candidate], first: Int, last: Int) -> Bool {
+  if not (span.first <= span.last < builds.size and 0 <= first <= last < builds.size) {
+    return false
+  }
+
+  if span.last - span.first != last - first { return span.last - span.first < last - first }
+  own = builds[span.first..span.last + 1].sum(build => build.weight)
+  other = builds[first..last + 1].sum(build => build.weight)
+  own > other or (own == other and span.first <= first)
+}
+
 pub fn narrowest(builds: [Candidate], needed: Int) -> Span? {
   claim if result is some(span) { is_supported(builds, needed, span.first, span.last) }
   claim every first in 0..builds.size {
     every last in 0..builds.size {
       if is_supported(builds, needed, first, last) {
-        result is some(span) and span.last - span.first <= last - first
+        result is some(span) and is_no_worse(span, builds, first, last)
       }
     }
   }
@@ -54,12 +66,15 @@ pub fn narrowest(builds: [Candidate], needed: Int) -> Span? {
     invariant every a in 0..first {
       every b in 0..builds.size {
         if is_supported(builds, needed, a, b) {
-          best is some(span) and span.last - span.first <= b - a
+          best is some(span) and is_no_worse(span, builds, a, b)
         }
       }
     }
 
     invariant none_end_before(builds, needed, first, last)
+    invariant if best is some(span) {
+      span.first < first and is_supported(builds, needed, span.first, span.last)
+    }
 
     if first > 1 and not builds[first - 1].has_evidence { continue }
 
