@@ -1,5 +1,7 @@
+import math
 import random
 import ./samples { Sample, build_count, history, run, runs_of }
+import ./tally { Hours }
 
 test "a clear rise has one suspect" {
   faults = [2, 3, 2, 30, 29]
@@ -66,4 +68,39 @@ test "a fourfold rise is usually found, and 95% of the spans hold its build" {
   }
 
   expect found >= 300 and right * 100 >= found * 95
+}
+
+// The 95% claims take the weights as given, so this ties them to the scores by Bayes' rule. Before
+// any evidence, half of the chance is that of no rise, and the other half is shared evenly.
+test "the chances follow from the scores" (samples: List<Sample>) {
+  runs = runs_of(samples.map(sample => Sample { ..sample, faults: sample.faults % 8 }))
+  finding = Finding(runs, build_count)
+  build_scores = scores.by_build(series.by_condition(runs), build_count)
+  expect finding.builds.map(build => build.score) == build_scores
+
+  rises = build_scores[1..].map(score => 0.5 / F64(build_count - 1) * (score else 0.0).exp())
+  expected: List<F64> = [0.5, 0.0] + rises
+  weights: List<Size> =
+    [finding.no_rise_weight] + finding.builds.map(build => build.candidate.weight)
+  for at, weight in weights {
+    chance = F64(weight) / F64(finding.total_weight())
+    expect (chance - expected[at] / math.sum(expected)).abs() < 1e-8
+  }
+}
+
+test "nobody is blamed if no condition's rate ever goes up" (samples: List<Sample>, falls_at: u8) {
+  // Places differ in their rates, and builds in where they were driven and for how long.
+  runs = samples.map(sample => {
+    hours = Int(sample.tenths_of_hours)
+    per_hour = [1, 7, 50][Int(sample.place)] * if sample.build < falls_at { 2 } else { 1 }
+    run(sample.build, sample.place, Hours(hours), hours * per_hour)
+  })
+
+  expect Finding(runs, build_count).suspects is none
+}
+
+test "a row with no driving time changes nothing" (samples: List<Sample>, extra: Sample) {
+  runs = runs_of(samples)
+  idle = run(extra.build, extra.place, 0, 0)
+  expect Finding([idle] + runs, build_count) == Finding(runs, build_count)
 }
