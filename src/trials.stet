@@ -74,15 +74,25 @@ fn read_trial(row: csv.Reader) -> Trial {
   Trial { build, condition: Condition { floor, payload }, tally: counts }
 }
 
-fn read_rows(text: Str) -> List<Trial> {
+fn read_header(text: Str) -> csv.Reader {
   var reader = csv.named_reader(text, ',')
   reader.rename_columns(name => name.trim().lower_ascii())
   if Column.all.first_where(column => not reader.names.has(column.name)) is some(column) {
     fail BadLine { line: reader.line, problem: :missing_column(column) }
   }
 
+  reader
+}
+
+fn read_rows(take reader: csv.Reader) -> List<Trial> {
+  // **No row is dropped.** It reads to the end, and each call but that last one gives a trial.
+  claim if succeeds { last csv.Reader.next returned false }
+  claim if succeeds { result.size == csv.Reader.next.calls.size - 1 }
+
   var trials = List<Trial>(), total = tally.nothing
   while reader.next() {
+    invariant trials.size == csv.Reader.next.calls.size
+
     line = reader.line
     trial = read_trial(reader) catch problem { fail BadLine { line, problem } }
 
@@ -96,7 +106,7 @@ fn read_rows(text: Str) -> List<Trial> {
 
 // Returns a trial for each row, or fails at the first line that can't be used.
 pub fn read(text: Str) -> List<Trial> {
-  read_rows(text) catch csv.ParseError(e) {
+  read_rows(read_header(text)) catch csv.ParseError(e) {
     fail BadLine { line: e.line, problem: :not_csv(e.kind) }
   }
 }

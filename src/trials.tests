@@ -1,3 +1,5 @@
+import csv
+
 const header = "build,floor,payload,hours,faults\n"
 
 fn refusal(text: Str) -> Text {
@@ -48,4 +50,56 @@ test "the header has each column once" {
   expect refusal("") == "line 1: there's no column named build"
   expect refusal("build,floor,hours,faults\n") == "line 1: there's no column named payload"
   expect read("Hours,{header}") fails BadLine { line: 1, problem: :not_csv(:duplicate_column) }
+}
+
+// These need quoting, or differ only in ways that mustn't be smoothed over.
+table Name | text: Str {
+  plain    | "300kg"
+  spaced   | "300 kg"
+  capitals | "300KG"
+  comma    | "30,5"
+  quote    | `6" ramp`
+  accent   | "béton"
+  comment  | "#1"
+}
+
+data Row { build: Name, floor: Name, payload: Name, millionths_of_hours: u32, faults: u16 }
+
+fn Row.trial(self) -> Trial {
+  Trial {
+    build: @build.text,
+    condition: Condition { floor: @floor.text, payload: @payload.text },
+    tally: Tally {
+      hours: Hours.units(Int(@millionths_of_hours)),
+      faults: if @millionths_of_hours == 0 { 0 } else { @faults },
+    },
+  }
+}
+
+fn csv_line(trial: Trial) -> Text {
+  var writer = csv.Writer.for_programs(',')
+  (place, counts) = (trial.condition, trial.tally)
+  writer.write_row([
+    trial.build,
+    " {place.floor} ",
+    place.payload,
+    "{counts.hours}",
+    "{counts.faults}",
+  ])
+  writer.take_text()
+}
+
+test "every row is read exactly, in order, and repeats are kept" (rows: List<Row>) {
+  trials = rows.map(row => row.trial())
+  lines = trials.map(csv_line).join("")
+  expect read("{header}{lines}\n{lines.trim_end()}") == trials + trials
+}
+
+test "a bad row is named wherever it is" (before: List<Row>, after: List<Row>) {
+  lines = before.map(row => csv_line(row.trial()))
+    + ["\n", "1,a,b,0.0000015,0\n"]
+    + after.map(row => csv_line(row.trial()))
+
+  // The header and the blank line count too.
+  expect read(header + lines.join("")) fails BadLine { line: before.size + 3, problem: :bad_hours }
 }
