@@ -31,15 +31,35 @@ fn hours_for(plan: Plan, series: Series, low_rate: F64, high_rate: F64) -> Int {
   wanted.ceil().to_int(1, so_far) else panic("it's above 0 and below so_far")
 }
 
+// The difference in weight between the suspects up to and including `build`, and the rest of them.
+spec fn imbalance(finding: Finding, span: Span, build: Int) -> Int {
+  if not (span.first <= build <= span.last < finding.builds.size) { return 0 }
+  (
+    findings.summed_weight(finding.builds[span.first..build + 1])
+      - findings.summed_weight(finding.builds[build + 1..span.last + 1])
+  ).abs()
+}
+
+spec fn divides_most_evenly(finding: Finding, span: Span, build: Int) -> Bool {
+  span.first <= build < span.last and every other in span.first..span.last {
+    imbalance(finding, span, build) <= imbalance(finding, span, other)
+  }
+}
+
 // Returns the suspect that divides the span's chance most evenly. The last suspect is bad wherever
 // in the span the change is, so driving it would divide nothing.
 fn midpoint(finding: Finding, span: Span) -> Size {
   require span.first < span.last
-  claim span.first <= result < span.last
+  claim divides_most_evenly(finding, span, result)
 
   whole = finding.weight_of(span)
   var best = span.first, smallest_gap = whole, so_far = 0
   for at in span.first..span.last {
+    invariant span.first <= best < span.last
+    invariant so_far == findings.summed_weight(finding.builds[span.first..at])
+    invariant imbalance(finding, span, best) <= smallest_gap
+    invariant every other in span.first..at { smallest_gap <= imbalance(finding, span, other) }
+
     so_far += finding.builds[at].candidate.weight
     gap = (2 * so_far - whole).abs()
     if gap < smallest_gap {
@@ -82,6 +102,21 @@ fn least_compared(all: [Series], newest: Int) -> Int {
 
 pub fn next_trial(finding: Finding) -> NextTrial {
   require not finding.series.is_empty()
+
+  claim match result.plan {
+    :look(older, newer) =>
+      finding.suspects is none and older == 0 and newer == finding.builds.size - 1
+    :confirm(older, newer) => finding.suspects is some(span)
+      and span.first == newer
+      and span.last == newer
+      and older == newer - 1
+    :narrow(build) => finding.suspects is some(span) and divides_most_evenly(finding, span, build)
+  }
+
+  // It's under a condition that's been driven, and no longer than the driving there so far.
+  claim any one in finding.series {
+    one.condition == result.condition and result.hours <= one.total.hours.to_int(:ceiling)
+  }
 
   newest = finding.builds.size - 1
   lead = clearest(finding)

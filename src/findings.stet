@@ -32,7 +32,7 @@ pub type Finding {
     }
   }
 
-spec fn summed_weight(builds: [Build]) -> Int { builds.sum(build => build.candidate.weight) }
+pub spec fn summed_weight(builds: [Build]) -> Int { builds.sum(build => build.candidate.weight) }
 
 // A span has to hold 95% of all the weight, and can't part a build with no evidence from the next.
 spec fn may_be_named(builds: [Build], no_rise_weight: Int, first: Int, last: Int) -> Bool {
