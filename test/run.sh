@@ -31,5 +31,8 @@ expect_text out 'Next trial: drive 2.9 and 2.10-rc1 for 23 hours each on floor e
 expect_exit 2 "$PROGRAM" missing
 expect_text err 'no such file or folder'
 
+expect_exit 3 sh -c '"$PROGRAM" trials.csv > /dev/full'
+expect_text err 'the output is incomplete'
+
 expect_exit 0 "$PROGRAM" --help
 expect_text out usage
