@@ -38,6 +38,31 @@ test "a condition that's been ruled out gives way to one that hasn't" {
   expect advised(runs, 2).condition == Place.steel_full.condition()
 }
 
+test "of two conditions that show the rise, the clearer is chosen" {
+  (clearer, fainter) =
+    each((Place.epoxy_full, Place.steel_full), (Place.steel_full, Place.epoxy_full))
+  runs = [
+    run(0, clearer, 1000, 40),
+    run(1, clearer, 1000, 160),
+    run(0, fainter, 1000, 40),
+    run(1, fainter, 1000, 80),
+  ]
+  expect advised(runs, 2).condition == clearer.condition()
+}
+
+test "long driving of one build isn't a comparison" {
+  runs = [run(0, :epoxy_full, 50, 5), run(1, :epoxy_full, 50, 5), run(0, :steel_full, 9000, 1)]
+  expect advised(runs, 2).condition == Place.steel_full.condition()
+}
+
+test "a rise that's only hinted at is looked for as a doubling" {
+  runs = [run(0, :epoxy_full, 1000, 40), run(1, :epoxy_full, 1000, 60)]
+
+  // The roots of the rates 0.05 and 0.1 are 0.0926 apart, and 2 * 2.706 / 0.0926^2 is 630.9.
+  expect advised(runs, 2)
+    == NextTrial { plan: :look(0, 1), condition: Place.epoxy_full.condition(), hours: 631 }
+}
+
 fn builds_of(plan: Plan) -> List<Size> {
   match plan {
     :narrow(build) => [build]

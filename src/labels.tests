@@ -20,6 +20,10 @@ test "a suffix's case and separators don't matter" {
   expect_order(["v3~beta1", "v3-RC1", "v3.rc.2", "v3rc3", "v3_Rc-4", "v3 rc 5", "v3"])
 }
 
+test "two spellings of one trial build keep strverscmp's order" {
+  expect_order(["2.4-rc1", "2.4RC1", "2.4-rc2"])
+}
+
 test "other suffixes stay after the release" {
   expect_order(["2.4-rc1", "2.4", "2.4+test", "2.4-device", "2.4-hotfix1-rc1", "2.4-hotfix1"])
 }

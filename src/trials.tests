@@ -19,6 +19,11 @@ test "columns are found by name, and others are ignored" {
   ]
 }
 
+test "a no-break space is trimmed too" {
+  expect read("{header}1.0\u{a0},\u{a0}epoxy,full,1\u{a0},0\n")
+    == read("{header}1.0,epoxy,full,1,0\n")
+}
+
 test "a build that wasn't driven needs no condition" {
   expect read("{header}1.0,,,0,0\n").map(trial => trial.tally) == [tally.nothing]
 }
