@@ -55,7 +55,6 @@ fn midpoint(finding: Finding, span: Span) -> Size {
   whole = finding.weight_of(span)
   var best = span.first, smallest_gap = whole, so_far = 0
   for at in span.first..span.last {
-    invariant span.first <= best < span.last
     invariant so_far == findings.summed_weight(finding.builds[span.first..at])
     invariant imbalance(finding, span, best) <= smallest_gap
     invariant every other in span.first..at { smallest_gap <= imbalance(finding, span, other) }

@@ -87,14 +87,8 @@ fn evidence_by_build(all: [Series], build_count: Size) -> List<Bool> {
 
   var found = List.filled(build_count, false)
   for at, one in all {
-    invariant found.size == build_count
-    invariant every build in 0..build_count {
-      found[build] == is_in_telling_series(all[..at], build)
-    }
-
     if not one.has_evidence() { continue }
     for done, run in one.runs {
-      invariant found.size == build_count
       invariant every build in 0..build_count {
         found[build]
           == (is_in_telling_series(all[..at], build)
@@ -111,8 +105,6 @@ fn evidence_by_build(all: [Series], build_count: Size) -> List<Bool> {
 proof fn same_runs_show_the_same(a: [Run], b: [Run]) {
   require is_permutation(a, b)
   claim series.can_show_a_rise(a) == series.can_show_a_rise(b)
-
-  permutation_has_same_items(a, b)
 }
 
 proof fn series_hold_the_evidence(runs: [Run], all: [Series], build: Int) {

@@ -53,8 +53,6 @@ pub fn History.new(rows: [Trial], extra_trial_words: [Text]) -> History {
   if not rows.any(row => row.tally.is_driven()) { fail TooLittle.driving }
 
   builds = labels.oldest_first(seen, extra_trial_words)
-  prove every label in builds { seen.has(label) }
-
   var positions = Map<Text, Size>()
   for position, label in builds {
     invariant every known, at in positions { at < builds.size and builds[at] == known }
