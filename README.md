@@ -49,19 +49,36 @@ It exits with 0 if it prints a report, with or without suspects, 1 if the trials
 The chances assume one lasting rise, and faults that come independently at a steady rate under each condition. If faults come in bursts, as from one bad robot, the chances are too confident. src/scores.stet has the method.
 
 ## What's proved
-Once the trials are read and their builds are numbered:
-- Each trial with driving time is filed under its own floor and payload, and no other. Every split is made from one such group.
-- A split has driving time on both sides. Each trial in the group is on its own build's side, and the hours and faults of the two sides add up exactly to the group's.
-- Given each build's chance, the suspects hold at least 95%, and no narrower span does without parting a build that has no evidence from the next. If there's such a span, suspects are named.
-- The build just before the suspects was driven, unless it's the oldest, and so was the last suspect, unless it's the newest.
+The proofs cover every input for which the program returns an answer. That it doesn't crash is only tested.
 
-Also, once labels are cut at their trial suffixes, a trial build compares as older than its release, whatever the C code answers.
+**The rows.** These stop at the cells: reading their names and numbers is only tested.
+- If a file is accepted, it was read to its end, and there are as many trials as the CSV reader found rows.
+- Trials that were read are refused just when they have fewer than two builds or no driving time.
+- The builds are the trials' labels, each once. Each trial is kept, with its own build, condition, hours and faults.
+
+**The sums.** These stop at the numbers: printing them is only tested.
+- Each trial with driving time is filed under its own floor and payload, and no other. Every split is made from one such group.
+- A group has a split at a build just when it has driving time both before that build and from it on, and never has two. The two sides are the exact sums of the group's trials on each side.
+- In the last table, a group is used if it has such a split, and otherwise is left out, on the side where it was driven. Each row adds up across, the Total row is the sum of the others, and what's used plus what's left out is every hour and fault of the trials.
+- Each build's Hours and Faults are the sums of its trials.
+
+**The suspects.** These take each build's chance as given: working it out is only tested.
+- A build has evidence just when it was driven under a condition that has another build driven and a fault.
+- The suspects hold at least 95%, and no narrower span does without parting a build that has no evidence from the next. If there's such a span, suspects are named. Of two that are as narrow, it's the likelier, and then the older.
+- The build just before the suspects has evidence, and so was driven, unless it's the oldest. So has the last suspect, unless it's the newest.
+- With several suspects, the next trial is of one that divides their chance most evenly. With one, it's of that build and the one before, and with none, of the oldest and the newest. It's under a condition that's been driven, and no longer than that condition's hours so far, rounded up.
+
+**The order.** A label that's cut into its release's parts and then more compares as older than that release, whatever the C code answers. Cutting the labels, and the order that the sort gives, are only tested.
 
 ## What's only tested
-- Reading the CSV, finding the suffixes, `strverscmp` itself and the sorted order.
-- That no split is missed, and the scores and chances, which use floating point. Scores are compared with a plain model. In simulated histories, under 5% blame a build when nothing changed, and at least 95% of the spans hold the true build.
-- The next trial. Following the advice in simulation finds the true build at least 95 times in 100.
-- The report's text, including its Total row.
-- Size. A million trials of 100,000 builds take under ten seconds.
+- Reading the cells, on generated files that have to read back exactly, and naming a row that can't be used.
+- Finding the suffixes, `strverscmp` itself and the sorted order. Generated versions have to come out in the order of their numbers and suffixes.
+- The scores and chances, which use floating point, and so also that the scoring keeps conditions apart. Both are compared with plain models. In simulated histories, under 5% blame a build when nothing changed, and at least 95% of the spans hold the true build.
+- Which condition the next trial is under, and that it's long enough. Following the advice in simulation finds the true build at least 95 times in 100.
+- The report's text, the choice of the split that's shown, and that the command passes each step's answer to the next. For generated files, the verdict and both tables are compared with the file's rows and with the scores. The line about the next trial and the exit codes are tested on fixed files.
+- Size. A script checks the answers for a million trials, of 100,000 builds or 50,000 conditions. Timed by hand, the slower takes about four seconds.
 
-That the file's totals fit in exact numbers is checked as it's read.
+## What's checked as it runs
+- That the file's totals fit in exact numbers, as it's read.
+- That no count is negative, and that none has faults without driving time.
+- That no label with a zero byte reaches the C code.
