@@ -104,3 +104,10 @@ test "a row with no driving time changes nothing" (samples: List<Sample>, extra:
   idle = run(extra.build, extra.place, 0, 0)
   expect Finding([idle] + runs, build_count) == Finding(runs, build_count)
 }
+
+test "a steep rise on one floor doesn't hide where another floor's began" {
+  located = List.filled_by(8, at => run(at, :epoxy_full, 1000, if at < 3 { 100 } else { 200 }))
+  steep = [run(0, :steel_full, 1000, 10), run(7, :steel_full, 1000, 1000)]
+  expect Finding(located, 8).suspects == Span { first: 3, last: 3 }
+  expect Finding(located + steep, 8).suspects == Span { first: 3, last: 3 }
+}
