@@ -1,6 +1,6 @@
 import math
 import random
-import ./samples { Sample, build_count, history, run, runs_of }
+import ./samples { Place, Sample, build_count, history, run, runs_of }
 import ./tally { Hours }
 
 test "a clear rise has one suspect" {
@@ -110,4 +110,22 @@ test "a steep rise on one floor doesn't hide where another floor's began" {
   steep = [run(0, :steel_full, 1000, 10), run(7, :steel_full, 1000, 1000)]
   expect Finding(located, 8).suspects == Span { first: 3, last: 3 }
   expect Finding(located + steep, 8).suspects == Span { first: 3, last: 3 }
+}
+
+type Rise = Int where 2 <= it <= 200
+type Culprit = Int where 1 <= it < build_count
+
+test "a clear rise is located whatever its size under each condition" (
+  culprit: Culprit,
+  rises: [Rise; 3],
+  others: List<(samples.Build, Place)>,
+) {
+  // One place has every build, which is enough by itself. The other trials only agree with it.
+  driven = List.filled_by(build_count, at => (at, Place.epoxy_full))
+    + others.map(((at, place)) => (Size(at), place))
+  runs = driven.map(((at, place)) => {
+    run(at, place, 1000, 100 * if at < culprit { 1 } else { rises[Int(place)] })
+  })
+
+  expect Finding(runs, build_count).suspects == Span { first: culprit, last: culprit }
 }
