@@ -14,10 +14,10 @@ That prints:
 
     Build        Hours  Faults  Score  Chance
     2.9.0        330.5      13      -       -
-    2.9.1          275       3    2.1   <0.1%
-    2.10.0-rc1  290.25      15    4.0   <0.1%
-    2.10.0-rc2       0       -   10.9   49.9%  suspect, not driven
-    2.10.0         250      48   10.9   49.9%  suspect
+    2.9.1          275       3    1.9   <0.1%
+    2.10.0-rc1  290.25      15    3.9   <0.1%
+    2.10.0-rc2       0       -   10.7   49.9%  suspect, not driven
+    2.10.0         250      48   10.7   49.9%  suspect
     2.10.1         190      37    1.3   <0.1%
     2.10.2        75.5      25   -0.3   <0.1%
 
@@ -46,7 +46,7 @@ It exits with 0 if it prints a report, with or without suspects, 1 if the trials
 - **Suspects** are the narrowest span with a chance of 95% or more. "No suspects yet" doesn't mean that the builds are free of faults.
 - **The last table** shows where each hour and fault went at the split with the highest score.
 
-The chances assume one lasting rise, and faults that come independently at a steady rate under each condition. If faults come in bursts, as from one bad robot, the chances are too confident. src/scores.stet has the method.
+The chances assume one lasting rise, whose size may differ between conditions, and faults that come independently at a steady rate under each condition. If faults come in bursts, as from one bad robot, the chances are too confident. src/scores.stet has the method.
 
 ## What's proved
 The proofs cover every input for which the program returns an answer. That it doesn't crash is only tested.

@@ -3,10 +3,10 @@ Next trial: drive 2.10.0-rc2 for 71 hours on floor epoxy with payload 300kg, to 
 
 Build        Hours  Faults  Score  Chance
 2.9.0        330.5      13      -       -
-2.9.1          275       3    2.1   <0.1%
-2.10.0-rc1  290.25      15    4.0   <0.1%
-2.10.0-rc2       0       -   10.9   49.9%  suspect, not driven
-2.10.0         250      48   10.9   49.9%  suspect
+2.9.1          275       3    1.9   <0.1%
+2.10.0-rc1  290.25      15    3.9   <0.1%
+2.10.0-rc2       0       -   10.7   49.9%  suspect, not driven
+2.10.0         250      48   10.7   49.9%  suspect
 2.10.1         190      37    1.3   <0.1%
 2.10.2        75.5      25   -0.3   <0.1%
 

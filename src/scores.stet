@@ -13,6 +13,17 @@ import ./series { Series, Split }
 // How many times as common the fault may have become.
 const rises: List<F64> = [1.1, 1.25, 1.5, 2.0, 3.0, 5.0, 10.0, 30.0, 100.0]
 
+// The conditions that a rise reaches may share one size of it, or each have their own. Without the
+// second, a steep rise on one floor would pass off a gentler one on another as no rise at all.
+type Rise = common(F64) | own
+
+// Returns each kind of rise with its chance before any evidence.
+fn possible_rises() -> List<(Rise, F64)> {
+  var possible = rises.map(rise => (Rise.common(rise), 0.5 / F64(rises.size)))
+  possible.push((:own, 0.5))
+  possible
+}
+
 // A fault may have risen in every condition, in some of them, or in about one.
 fn reaches(condition_count: Int) -> List<F64> {
   one = 1.0 / F64(condition_count)
@@ -33,6 +44,13 @@ pub fn of_split(split: Split) -> F64 {
   var score = -F64.infinity()
   for rise in rises { score = log_add(score, log_likelihood_ratio(split, rise)) }
   score - F64(rises.size).ln()
+}
+
+fn Rise.score(self, split: Split) -> F64 {
+  match self {
+    :common(size) => log_likelihood_ratio(split, size)
+    :own => of_split(split)
+  }
 }
 
 // A sum that keeps what each addition rounds off, so that a huge amount can be added and taken off
@@ -80,13 +98,13 @@ pub fn by_build(all: [Series], build_count: Size) -> List<F64?> {
   if splits.is_empty() { return List.filled(build_count, none) }
 
   possible_reaches = reaches(all.count(series => series.has_evidence()))
-  log_weight = -F64(rises.size * possible_reaches.size).ln()
   var scores = List.filled(build_count, -F64.infinity())
   for reach in possible_reaches {
     (log_spared, log_reached) = ((1.0 - reach).ln(), reach.ln())
-    for rise in rises {
+    for (rise, chance) in possible_rises() {
+      log_weight = (chance / F64(possible_reaches.size)).ln()
       sums = sum_by_build(splits, build_count, split => {
-        log_add(log_spared, log_reached + log_likelihood_ratio(split, rise))
+        log_add(log_spared, log_reached + rise.score(split))
       })
 
       for build, sum in sums { scores[build] = log_add(scores[build], log_weight + sum) }

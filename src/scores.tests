@@ -1,3 +1,4 @@
+import math
 import ./samples { Place, Sample, build_count, run, runs_of }
 import ./series { Run }
 
@@ -88,25 +89,36 @@ fn plain_score(runs: [Run], build: Int) -> F64? {
 
   if sides.is_empty() { return none }
 
-  var total = 0.0
-  for reach in [1.0, 1.0 / F64(telling).sqrt(), 1.0 / F64(telling)] {
-    for rise in [1.1, 1.25, 1.5, 2.0, 3.0, 5.0, 10.0, 30.0, 100.0] {
-      var product = 1.0
-      for (hours_before, hours_after, faults_before, faults_after) in sides {
-        steady = hours_after / (hours_before + hours_after)
-        risen = rise * hours_after / (hours_before + rise * hours_after)
-        ratio = (
-          log_binomial(faults_before, faults_after, risen)
-            - log_binomial(faults_before, faults_after, steady)
-        ).exp()
-        product *= 1.0 - reach + reach * ratio
-      }
+  // For each condition, how much likelier each size of rise makes its faults.
+  sizes: List<F64> = [1.1, 1.25, 1.5, 2.0, 3.0, 5.0, 10.0, 30.0, 100.0]
+  ratios = sides.map(((hours_before, hours_after, faults_before, faults_after)) => {
+    sizes.map(rise => {
+      steady = hours_after / (hours_before + hours_after)
+      risen = rise * hours_after / (hours_before + rise * hours_after)
+      (
+        log_binomial(faults_before, faults_after, risen)
+          - log_binomial(faults_before, faults_after, steady)
+      ).exp()
+    })
+  })
 
-      total += product
+  var one_size = 0.0, own_sizes = 0.0
+  for reach in [1.0, 1.0 / F64(telling).sqrt(), 1.0 / F64(telling)] {
+    for at in 0..9 {
+      one_size += together(ratios.map(by_size => by_size[at]), reach) / 27.0
     }
+
+    own_sizes += together(ratios.map(by_size => math.sum(by_size) / 9.0), reach) / 3.0
   }
 
-  (total / 27.0).ln()
+  ((one_size + own_sizes) / 2.0).ln()
+}
+
+// Combines the conditions' ratios, if `reach` is the chance that the rise reaches each.
+fn together(ratios: [F64], reach: F64) -> F64 {
+  var product = 1.0
+  for ratio in ratios { product *= 1.0 - reach + reach * ratio }
+  product
 }
 
 type FewSamples = List<Sample> where it.size <= 20
