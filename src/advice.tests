@@ -63,6 +63,20 @@ test "a rise that's only hinted at is looked for as a doubling" {
     == NextTrial { plan: :look(0, 1), condition: Place.epoxy_full.condition(), hours: 631 }
 }
 
+fn on_floor(floor: Str, build: Size, hours: Hours, faults: Int) -> Run {
+  Run { build, condition: Condition { floor, payload: "full" }, tally: Tally { hours, faults } }
+}
+
+test "a rise that only many floors together show is narrowed on one of them" {
+  var runs: List<Run> = [on_floor("lab", 1, 1, 0)]
+  for floor in 0..20 {
+    runs.extend([on_floor("hall {floor}", 0, 100, 20), on_floor("hall {floor}", 2, 100, 27)])
+  }
+
+  expect Finding(runs, 3).suspects == Span { first: 1, last: 2 }
+  expect advised(runs, 3).condition.floor == "hall 0"
+}
+
 fn builds_of(plan: Plan) -> List<Size> {
   match plan {
     :narrow(build) => [build]
