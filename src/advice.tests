@@ -77,6 +77,29 @@ test "a rise that only many floors together show is narrowed on one of them" {
   expect advised(runs, 3).condition.floor == "hall 0"
 }
 
+type FloorCount = Int where 1 <= it <= 40
+type MoreFaults = Int where 21 <= it <= 40
+
+test "suspects are tried under a condition whose rate rose, however faintly" (
+  floor_count: FloorCount,
+  faults: MoreFaults,
+  samples: List<Sample>,
+) {
+  // The usual places have no faults, so they show nothing.
+  var runs = runs_of(samples.map(sample => Sample { ..sample, faults: 0 }))
+  runs.extend([on_floor("calmer", 0, 1, 1), on_floor("calmer", build_count - 1, 0.1, 0)])
+  newer = each(1, build_count - 1)
+  for floor in 0..floor_count {
+    runs.push(on_floor("hall {floor}", 0, 100, 20))
+    runs.push(on_floor("hall {floor}", newer, 100, faults))
+  }
+
+  finding = Finding(runs, build_count)
+  if finding.suspects is not none {
+    expect next_trial(finding).condition.floor.starts_with("hall")
+  }
+}
+
 fn builds_of(plan: Plan) -> List<Size> {
   match plan {
     :narrow(build) => [build]
