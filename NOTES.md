@@ -29,4 +29,4 @@
 - Of two spans that are equally narrow, the likelier is printed, and then the older.
 - Chances are rounded down, and none is shown above 99.9%.
 - With several suspects, the next trial is of the one that divides their chance most evenly. With one, it's of that build and the one before. With none, it's of the oldest and the newest.
-- That trial is under the condition that shows the likeliest rise best, or if none does, where the oldest and newest builds have been compared least. It's long enough to show that rise, or with no suspects a doubling, but no longer than the condition's hours so far, rounded up.
+- That trial is under the condition that shows the likeliest rise best, however faintly. If there are no suspects, and no condition favors that rise by itself, it's where the oldest and newest builds have been compared least. It's long enough to show that rise, or with no suspects a doubling, but no longer than the condition's hours so far, rounded up.

@@ -71,14 +71,16 @@ fn midpoint(finding: Finding, span: Span) -> Size {
 }
 
 // Returns the position and the split of the series that shows the likeliest rise best, or none if
-// no series favors it.
+// no series favors it. Series can name suspects together that none of them favors alone, so once
+// there are suspects, any series whose rate rose will do.
 fn clearest(finding: Finding) -> (Int, Split)? {
   build = try finding.likeliest()
-  var best: (Int, Split)? = none, highest = 0.0
+  var best: (Int, Split)? = none
+  var highest = if finding.suspects is none { 0.0 } else { -F64.infinity() }
   for at, series in finding.series {
     split = series.split_at(build) else continue
     score = scores.of_split(split)
-    if series.has_evidence() and score > highest {
+    if rate(split.after) > rate(split.before) and score > highest {
       best = (at, split)
       highest = score
     }
