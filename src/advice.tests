@@ -116,10 +116,13 @@ test "the advice can always be followed" (samples: List<Sample>) {
 }
 
 // Runs each trial that's advised until one suspect is left. Returns none if that takes too long.
-fn follow_advice(edit rng: random.Rng, count: Size, culprit: Int, rise: F64) -> Int? {
-  // Most builds start with no driving at all.
-  var runs = history(edit rng, count, culprit, rise).filter(one => one.build % 8 == 0)
-  runs.push(drive(edit rng, 0, :epoxy_full, 20, Place.epoxy_full.per_hour))
+fn follow_advice(
+  edit rng: random.Rng,
+  take runs: List<Run>,
+  count: Size,
+  culprit: Int,
+  rise: F64,
+) -> Int? {
   for _ in 0..30 {
     finding = Finding(runs, count)
     if finding.suspects is some(span) and span.size() == 1 { return span.first }
@@ -139,9 +142,22 @@ test "following the advice finds a threefold rise among 32 builds" {
   var rng = random.new(3), right = 0
   for _ in 0..100 {
     culprit = rng.between(1, 31)
-    found = follow_advice(edit rng, 32, culprit, 3.0) else panic("30 trials weren't enough")
+
+    // Most builds start with no driving at all.
+    var runs = history(edit rng, 32, culprit, 3.0).filter(one => one.build % 8 == 0)
+    runs.push(drive(edit rng, 0, :epoxy_full, 20, Place.epoxy_full.per_hour))
+    found = follow_advice(edit rng, runs, 32, culprit, 3.0) else panic("30 trials weren't enough")
     if found == culprit { right += 1 }
   }
 
   expect right >= 95
+}
+
+test "the advice doesn't stall when the last suspect has few hours" {
+  // It's build 2's few hours that leave any doubt, and no driving of build 1 can make up for them.
+  runs: List<Run> = [run(1, :epoxy_full, 100_000, 5000), run(2, :epoxy_full, 8, 4)]
+  expect Finding(runs, 3).suspects == Span { first: 1, last: 2 }
+
+  var rng = random.new(4)
+  expect follow_advice(edit rng, runs, 3, 2, 10.0) == 2
 }
