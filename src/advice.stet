@@ -1,7 +1,7 @@
 // Chooses the trial to run next.
 import ./findings { Finding }
 import ./scores
-import ./series { Series, Split }
+import ./series { Run, Series, Split }
 import ./spans { Span }
 import ./tally { Hours, Tally }
 import ./trials { Condition }
@@ -10,6 +10,14 @@ pub type Plan =
   | narrow(build: Size)  // divides the suspects
   | confirm(older: Size, newer: Size)  // checks the one suspect against the build before it
   | look(older: Size, newer: Size)  // a lasting rise anywhere shows between the oldest and newest
+
+// Returns the builds to drive, oldest first.
+pub fn Plan.builds(self) -> List<Size> {
+  match self {
+    :narrow(build) => [build]
+    :confirm(older, newer) | :look(older, newer) => [older, newer]
+  }
+}
 
 // Each build in the plan is driven for `hours`.
 pub data NextTrial { plan: Plan, condition: Condition, hours: Int }
@@ -101,6 +109,20 @@ fn least_compared(all: [Series], newest: Int) -> Int {
   }) else panic("some build was driven")
 }
 
+// A suspect is judged against the builds before the span and those from its end on, and its own
+// hours can't make up for theirs. So each of those sides has to be driven too, unless it already
+// has as many hours as the suspect will.
+spec fn can_be_judged(suspect: Int, span: Span, runs: [Run], next: NextTrial) -> Bool {
+  own = runs.filter(run => run.build == suspect).sum(run => run.tally.hours.units)
+  older = runs.filter(run => run.build < span.first).sum(run => run.tally.hours.units)
+  newer = runs.filter(run => run.build >= span.last).sum(run => run.tally.hours.units)
+  needed = own + next.hours * Hours(1).units
+  driven = next.plan.builds()
+  driven.any(build => build == suspect)
+    and (older >= needed or driven.any(build => build < span.first))
+    and (newer >= needed or driven.any(build => build >= span.last))
+}
+
 pub fn next_trial(finding: Finding) -> NextTrial {
   require not finding.series.is_empty()
 
@@ -117,6 +139,13 @@ pub fn next_trial(finding: Finding) -> NextTrial {
   // It's under a condition that's been driven, and no longer than the driving there so far.
   claim any one in finding.series {
     one.condition == result.condition and result.hours <= one.total.hours.to_int(:ceiling)
+  }
+
+  // **The trial can narrow the span.** Its own condition has enough to compare the suspect with.
+  claim if finding.suspects is some(span) and result.plan is :narrow(suspect) {
+    any one in finding.series {
+      one.condition == result.condition and can_be_judged(suspect, span, one.runs, result)
+    }
   }
 
   newest = finding.builds.size - 1

@@ -1,6 +1,5 @@
 import random
 import ./samples { Place, Sample, build_count, drive, history, run, runs_of }
-import ./series { Run }
 
 fn advised(runs: [Run], count: Size) -> NextTrial { next_trial(Finding(runs, count)) }
 
@@ -100,18 +99,11 @@ test "suspects are tried under a condition whose rate rose, however faintly" (
   }
 }
 
-fn builds_of(plan: Plan) -> List<Size> {
-  match plan {
-    :narrow(build) => [build]
-    :confirm(older, newer) | :look(older, newer) => [older, newer]
-  }
-}
-
 test "the advice can always be followed" (samples: List<Sample>) {
   runs = runs_of(samples)
   if runs.all(one => one.tally.hours == 0) { return }
   next = advised(runs, build_count)
-  expect next.hours >= 1 and builds_of(next.plan).all(build => build < build_count)
+  expect next.hours >= 1 and next.plan.builds().all(build => build < build_count)
   expect runs.any(one => one.condition == next.condition and one.tally.hours > 0)
 }
 
@@ -129,7 +121,7 @@ fn follow_advice(
     next = next_trial(finding)
     place =
       Place.all.first_where(each => each.condition() == next.condition) else panic("it's known")
-    for build in builds_of(next.plan) {
+    for build in next.plan.builds() {
       per_hour = place.per_hour * if build >= culprit { rise } else { 1.0 }
       runs.push(drive(edit rng, build, place, Hours(next.hours), per_hour))
     }
