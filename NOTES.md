@@ -28,5 +28,5 @@
 - A build has "no evidence" if each condition that it was driven under has no other build or no fault. Like one that wasn't driven, it's a suspect just when the next build is, unless it's the oldest or the newest.
 - Of two spans that are equally narrow, the likelier is printed, and then the older.
 - Chances are rounded down, and none is shown above 99.9%.
-- With several suspects, the next trial is of the one that divides their chance most evenly. With one, it's of that build and the one before. With none, it's of the oldest and the newest.
+- With several suspects, the next trial is of the one that divides their chance most evenly. The build before the suspects, or the last suspect, is driven too if its side of the span would otherwise have fewer hours than that one, under the trial's condition. With one suspect, it's of that build and the one before. With none, it's of the oldest and the newest.
 - That trial is under the condition that shows the likeliest rise best, however faintly. If there are no suspects, and no condition favors that rise by itself, it's where the oldest and newest builds have been compared least. It's long enough to show that rise, or with no suspects a doubling, but no longer than the condition's hours so far, rounded up.

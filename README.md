@@ -67,6 +67,7 @@ The proofs cover every input for which the program returns an answer. That it do
 - The suspects hold at least 95%, and no narrower span does without parting a build that has no evidence from the next. If there's such a span, suspects are named. Of two that are as narrow, it's the likelier, and then the older.
 - The build just before the suspects has evidence, and so was driven, unless it's the oldest. So has the last suspect, unless it's the newest.
 - With several suspects, the next trial is of one that divides their chance most evenly. With one, it's of that build and the one before, and with none, of the oldest and the newest. It's under a condition that's been driven, and no longer than that condition's hours so far, rounded up.
+- A trial to narrow the span has like driving to compare its suspect with. Under its condition, the builds before the span, and those from its end on, either have as many hours as that suspect will, or one of them is driven too.
 
 **The order.** A label that's cut into its release's parts and then more compares as older than that release, whatever the C code answers. Cutting the labels, and the order that the sort gives, are only tested.
 

@@ -7,14 +7,14 @@ import ./tally { Hours, Tally }
 import ./trials { Condition }
 
 pub type Plan =
-  | narrow(build: Size)  // divides the suspects
+  | narrow(older: Size?, suspect: Size, newer: Size?)  // divides the suspects at `suspect`
   | confirm(older: Size, newer: Size)  // checks the one suspect against the build before it
   | look(older: Size, newer: Size)  // a lasting rise anywhere shows between the oldest and newest
 
 // Returns the builds to drive, oldest first.
 pub fn Plan.builds(self) -> List<Size> {
   match self {
-    :narrow(build) => [build]
+    :narrow(older, suspect, newer) => [older, some(suspect), newer].filter_map(build => build)
     :confirm(older, newer) | :look(older, newer) => [older, newer]
   }
 }
@@ -31,9 +31,9 @@ fn rate(counts: Tally) -> F64 { F64(counts.faults) / F64(counts.hours) }
 
 // Comparing two builds with each other takes twice as long as placing one between two known rates.
 // A rate from few hours is a poor guide, so no trial is longer than all of the series so far.
-fn hours_for(plan: Plan, series: Series, low_rate: F64, high_rate: F64) -> Int {
+fn hours_for(is_narrowing: Bool, series: Series, low_rate: F64, high_rate: F64) -> Int {
   gap = high_rate.sqrt() - low_rate.sqrt()
-  wanted = (if plan is :narrow(_) { separation } else { 2.0 * separation }) / (gap * gap)
+  wanted = (if is_narrowing { separation } else { 2.0 * separation }) / (gap * gap)
   so_far = series.total.hours.to_int(:ceiling)
   if wanted >= F64(so_far) { return so_far }
   wanted.ceil().to_int(1, so_far) else panic("it's above 0 and below so_far")
@@ -97,15 +97,16 @@ fn clearest(finding: Finding) -> (Int, Split)? {
   best
 }
 
-fn hours_of(series: Series, build: Int) -> Hours {
-  series.runs.filter(run => run.build == build).sum(run => run.tally.hours)
+fn hours_of(series: Series, is_wanted: fn(Int) -> Bool) -> Hours {
+  series.runs.filter(run => is_wanted(run.build)).sum(run => run.tally.hours)
 }
 
 // With no sign of a rise, look where the oldest and the newest build have been compared least, and
 // among those, where faults have shown most.
 fn least_compared(all: [Series], newest: Int) -> Int {
   all.find_min_by(series => {
-    (min(hours_of(series, 0), hours_of(series, newest)).units, -series.total.faults)
+    compared = min(hours_of(series, at => at == 0), hours_of(series, at => at == newest))
+    (compared.units, -series.total.faults)
   }) else panic("some build was driven")
 }
 
@@ -123,6 +124,15 @@ spec fn can_be_judged(suspect: Int, span: Span, runs: [Run], next: NextTrial) ->
     and (newer >= needed or driven.any(build => build >= span.last))
 }
 
+fn narrowing(suspect: Size, span: Span, series: Series, hours: Int) -> Plan {
+  own = hours_of(series, at => at == suspect)
+  older_lead = (hours_of(series, at => at < span.first) - own).to_int(:floor)
+  newer_lead = (hours_of(series, at => at >= span.last) - own).to_int(:floor)
+  older: Size? = if older_lead < hours { span.first - 1 } else { none }
+  newer: Size? = if newer_lead < hours { span.last } else { none }
+  :narrow(older, suspect, newer)
+}
+
 pub fn next_trial(finding: Finding) -> NextTrial {
   require not finding.series.is_empty()
 
@@ -133,7 +143,10 @@ pub fn next_trial(finding: Finding) -> NextTrial {
       and span.first == newer
       and span.last == newer
       and older == newer - 1
-    :narrow(build) => finding.suspects is some(span) and divides_most_evenly(finding, span, build)
+    :narrow(older, suspect, newer) => finding.suspects is some(span)
+      and divides_most_evenly(finding, span, suspect)
+      and (older is not some(before) or before == span.first - 1)
+      and (newer is not some(last) or last == span.last)
   }
 
   // It's under a condition that's been driven, and no longer than the driving there so far.
@@ -142,7 +155,7 @@ pub fn next_trial(finding: Finding) -> NextTrial {
   }
 
   // **The trial can narrow the span.** Its own condition has enough to compare the suspect with.
-  claim if finding.suspects is some(span) and result.plan is :narrow(suspect) {
+  claim if finding.suspects is some(span) and result.plan is :narrow(_, suspect, _) {
     any one in finding.series {
       one.condition == result.condition and can_be_judged(suspect, span, one.runs, result)
     }
@@ -152,17 +165,19 @@ pub fn next_trial(finding: Finding) -> NextTrial {
   lead = clearest(finding)
   series =
     finding.series[if lead is some((at, _)) { at } else { least_compared(finding.series, newest) }]
-  plan: Plan = match finding.suspects {
-    none => :look(0, newest)
-    some(span) if span.size() == 1 => :confirm(span.first - 1, span.first)
-    some(span) => :narrow(midpoint(finding, span))
-  }
 
   // Until a rise shows, the trial is sized to show a doubling.
+  is_narrowing = finding.suspects is some(span) and span.size() > 1
   hours = if finding.suspects is not none and lead is some((_, split)) {
-    hours_for(plan, series, rate(split.before), rate(split.after))
+    hours_for(is_narrowing, series, rate(split.before), rate(split.after))
   } else {
-    hours_for(plan, series, rate(series.total), 2.0 * rate(series.total))
+    hours_for(is_narrowing, series, rate(series.total), 2.0 * rate(series.total))
+  }
+
+  plan: Plan = match finding.suspects {
+    none => :look(0, newest)
+    some(span) if is_narrowing => narrowing(midpoint(finding, span), span, series, hours)
+    some(span) => :confirm(span.first - 1, span.first)
   }
 
   NextTrial { plan, condition: series.condition, hours }

@@ -12,8 +12,26 @@ test "a wide span is halved where the rise is clearest" {
   ]
 
   // The roots of the rates are 0.2 and 0.4, and 2.706 / 0.04 is 67.65.
-  expect advised(runs, 9)
-    == NextTrial { plan: :narrow(4), condition: Place.epoxy_full.condition(), hours: 68 }
+  expect advised(runs, 9) == NextTrial {
+    plan: :narrow(none, 4, none),
+    condition: Place.epoxy_full.condition(),
+    hours: 68,
+  }
+}
+
+test "an end of the span is driven too, just if its side would have fewer hours than the suspect" {
+  (older_hours, newer_hours) =
+    (Hours.units(each(29_999_999, 30_000_000)), Hours.units(each(29_999_999, 30_000_000)))
+  [like] = series.by_condition([
+    run(0, :epoxy_full, older_hours, 1),
+    run(3, :epoxy_full, 20, 1),
+    run(6, :epoxy_full, newer_hours, 1),
+  ]) else panic("there's one condition")
+
+  var expected: List<Size> = [3]
+  if older_hours < 30 { expected.insert(0, 1) }
+  if newer_hours < 30 { expected.push(5) }
+  expect narrowing(3, Span { first: 2, last: 5 }, like, 10).builds() == expected
 }
 
 test "one suspect is checked against the build before it" {

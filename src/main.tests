@@ -46,6 +46,14 @@ test "builds on different floors aren't compared" with scenarios {
   })
 }
 
+test "a trial can be of three builds" with scenarios {
+  with_tool(() => {
+    input = "{header}1,,,0,0\n2,epoxy,full,100000,5000\n3,epoxy,full,8,4\n"
+    expect run_command("", input: input).stdout.lines()[1]
+      == "Next trial: drive 1, 2 and 3 for 12 hours each on floor epoxy with payload full, to narrow the span"
+  })
+}
+
 test "the largest counts are reported exactly" with scenarios {
   with_tool(() => {
     input = "{header}1,a,b,9223372036854.775806,1\n2,a,b,0.000001,9223372036854775806\n"

@@ -37,18 +37,22 @@ fn verdict(labels: [Text], finding: Finding) -> Text {
   "Suspects: {labels[span.first]} to {labels[span.last]} ({span.size()} builds, {chance} chance)\n"
 }
 
+// Returns "a", "a and b" or "a, b and c".
+fn list_text(names: [Text]) -> Text {
+  last = names.size - 1
+  if last == 0 { names[0] } else { "{names[..last].join(", ")} and {names[last]}" }
+}
+
 fn next_trial_text(labels: [Text], next: NextTrial) -> Text {
-  hours = next.hours.with_noun("hour", "hours")
-  place = condition_text(next.condition)
-  match next.plan {
-    :narrow(build) => "drive {labels[build]} for {hours} on {place}, to narrow the span"
-    :confirm(older, newer) => {
-      "drive {labels[older]} and {labels[newer]} for {hours} each on {place}, to confirm"
-    }
-    :look(older, newer) => {
-      "drive {labels[older]} and {labels[newer]} for {hours} each on {place}, to look for a rise"
-    }
+  builds = next.plan.builds().map(build => labels[build])
+  hours = next.hours.with_noun("hour", "hours") + if builds.size > 1 { " each" } else { "" }
+  purpose = match next.plan {
+    :narrow(_, _, _) => "narrow the span"
+    :confirm(_, _) => "confirm"
+    :look(_, _) => "look for a rise"
   }
+
+  "drive {list_text(builds)} for {hours} on {condition_text(next.condition)}, to {purpose}"
 }
 
 fn remarks(build: Build, is_suspect: Bool) -> Text {
