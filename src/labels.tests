@@ -34,6 +34,15 @@ test "a trial word in the product's name changes nothing" {
   expect_order(["prototype", "prototype-dev", "é1-rc1", "é1", "é1é"])
 }
 
+test "a release with a name and no number comes after its trial builds" {
+  expect_order(["orion-beta", "orion-rc9", "orion-RC10", "orion", "pluto-rc1", "pluto"])
+}
+
+test "a trial word can follow a bracket, a slash or a word processor's dash" {
+  expect_order(["2.3", "2.4 (beta)", "2.4/rc1", "2.4–rc2", "2.4\u{a0}rc3", "2.4 [rc4]", "2.4"])
+  expect_order(["15.2(3)", "15.2(4)-rc1", "15.2(4)rc2", "15.2(4)", "15.2(10)"])
+}
+
 test "a label can begin with a separator" {
   expect_order([".8", ".9-rc1", ".9", ".10"])
   expect_order(["_2.3", "_2.4-rc1", "_2.4"])
