@@ -108,6 +108,21 @@ test "any release comes after its candidate" (front: List<Piece>, back: List<Pie
   expect is_older("{release}-rc{number}", release)
 }
 
+// All of ASCII's punctuation but +, and some that comes from word processors.
+const marks = `!"#$%&'()*,-./:;<=>?@[\]^_{|}~` + "` \u{a0}\u{2011}–—·（"
+
+test "however a release is spelled, it comes after itself with a trial suffix" (
+  pieces: List<Piece>,
+  word_at: WordAt,
+  mark_at: u8,
+  ending: List<Piece>,
+) {
+  release = spelled(pieces) + each("p", "é", "1")
+  mark = marks.char_list()[Int(mark_at) % marks.char_count()]
+  trial = "{release}{mark}{documented_words[word_at]}" + each("", "1{spelled(ending)}")
+  expect oldest_first([release, trial], []) == [trial, release]
+}
+
 test "with no trial words at all, the order is strverscmp's" (a: List<Piece>, b: List<Piece>) {
   (first, second) = (spelled(a), spelled(b))
   expect Label(first, []).is_before(Label(second, [])) == Versions.is_before(first, second)
