@@ -17,7 +17,9 @@
 ## Other rules
 - Builds, floors and payloads are matched by their exact spelling, after spaces at either end are trimmed. So `300kg` and `300 kg` are never compared, and `2.4.0-rc1` is a trial of `2.4.0` but not of `2.4`.
 - Column names and trial words can be in either case.
-- A trial word counts if it's a whole word after the label's first digit, and follows a digit, a space or one of `-._~`. Those separators don't affect the order of trial builds.
+- A trial word counts if it's a whole word that follows a digit or a separator, which is a space or any punctuation or symbol but `+`. Separators beside a trial word, or at the end of a trial build's label, don't affect the order.
+- A trial word before a label's first digit is part of the product's name, as in `amr-test-2.4`, unless what's before it is a build in the file. So `orion-rc1` is a trial of `orion` if `orion` has a row.
+- A second trial word makes a trial of a trial build, so `2.4-rc1-test` comes before `2.4-rc1`.
 - Two spellings of one trial build, such as `2.4-rc1` and `2.4RC1`, are separate builds, in strverscmp's order.
 - As in strverscmp, a number with a leading zero is read as a fraction, so `1.010` comes before `1.09`.
 - Hours have at most six decimal places. A file's hours can total about 9 trillion, and its faults about 9 quintillion.

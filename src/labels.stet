@@ -11,16 +11,27 @@ const usual_trial_words: List<Text> = [
 ]
 
 const letters = ascii_set_where(byte => byte.is_letter())
-const separators = ascii_set("-._~ ")
+
+// What comes straight after a + names a build of the release, as in 2.4+test.
+fn is_separator(char: Char) -> Bool {
+  char != '+' and (char.is_space() or unicode.is_punctuation_or_symbol(char))
+}
+
+fn trim_separators(text: Str) -> Str { unicode.trim_where(text, is_separator) }
+fn trim_end_separators(text: Str) -> Str { unicode.split_suffix_where(text, is_separator).0 }
 
 // The parts of v2.4-RC.1 are "v2.4" and "rc1".
 data Label { text: Text, parts: List<Text> }
 
 // Returns where each trial word starts and ends. A word before the first digit is part of the
-// product's name, as in test-rig-2.4, and one straight after a + names a build of the release.
-fn find_trial_words(text: Str, trial_words: [Text]) -> List<(Size, Size)> {
-  var found = List<(Size, Size)>()
-  var at = text.bytes.find_where(byte => byte.is_digit()) else text.size
+// product's name, as in amr-test-2.4, unless it follows one of `named_releases`, as in orion-rc1.
+fn find_trial_words(
+  text: Str,
+  trial_words: [Text],
+  named_releases: Set<Text>,
+) -> List<(Size, Size)> {
+  first_digit = text.bytes.find_where(byte => byte.is_digit()) else text.size
+  var found = List<(Size, Size)>(), at = 0
   while at < text.size {
     end = text.bytes.skip(at, letters)
     if end == at {
@@ -28,12 +39,12 @@ fn find_trial_words(text: Str, trial_words: [Text]) -> List<(Size, Size)> {
       continue
     }
 
-    is_suffix = text[at - 1].is_digit() or separators.has(text[at - 1])
     is_whole = text.bytes.decode_char(end) is not some((next, _)) or not unicode.is_letter(next)
-    if is_suffix
-        and is_whole
-        and trial_words.any(word => word.equals_no_case_ascii(text[at..end])) {
-      found.push((at, end))
+    if at > 0 and is_whole and trial_words.any(word => word.equals_no_case_ascii(text[at..end])) {
+      release = trim_end_separators(text[..at])
+      is_set_apart = release.size < at or text[at - 1].is_digit()
+      follows_release = at > first_digit or not found.is_empty() or named_releases.has(release)
+      if is_set_apart and follows_release { found.push((at, end)) }
     }
 
     at = end
@@ -42,22 +53,24 @@ fn find_trial_words(text: Str, trial_words: [Text]) -> List<(Size, Size)> {
   found
 }
 
-fn Label.new(text: Str, trial_words: [Text]) -> Label {
+fn Label.new(text: Str, trial_words: [Text], named_releases: Set<Text>) -> Label {
   claim result.text == text
 
-  found = find_trial_words(text, trial_words)
+  found = find_trial_words(text, trial_words, named_releases)
   if found.is_empty() { return Label { text, parts: [text] } }
 
   var parts = List<Text>(), word = "", from = 0
   for (start, end) in found {
     // The first part has to stay as its release is spelled, even if that begins with a separator.
-    between = text[from..start].trim_end_chars(separators)
-    parts.push(if from == 0 { between } else { word + between.trim_start_chars(separators) })
+    between = text[from..start]
+    parts.push(
+      if from == 0 { trim_end_separators(between) } else { word + trim_separators(between) }
+    )
     word = text[start..end].lower_ascii()
     from = end
   }
 
-  parts.push(word + text[from..].trim_chars(separators))
+  parts.push(word + trim_separators(text[from..]))
   Label { text, parts }
 }
 
@@ -76,12 +89,23 @@ fn Label.is_before(self, other: Label) -> Bool {
   Versions.is_before(@text, other.text)
 }
 
+// Returns the labels that have no number, as they're spelled before a suffix.
+fn named_releases_of(builds: [Text]) -> Set<Text> {
+  var names = Set<Text>()
+  for build in builds {
+    if not build.bytes.any(byte => byte.is_digit()) { names.add(trim_end_separators(build)) }
+  }
+
+  names
+}
+
 // `extra_trial_words` mark a trial build too, as "field" does in 2.4-field3.
 pub fn oldest_first(builds: [Text], extra_trial_words: [Text]) -> List<Text> {
   claim is_permutation(result, builds)
 
   trial_words = usual_trial_words + extra_trial_words
-  var labels = builds.map(build => Label(build, trial_words))
+  named_releases = named_releases_of(builds)
+  var labels = builds.map(build => Label(build, trial_words, named_releases))
   labels.sort_with((a, b) => a.is_before(b))
   labels.map(label => label.text)
 }

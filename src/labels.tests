@@ -31,11 +31,12 @@ test "other suffixes stay after the release" {
 test "a trial word in the product's name changes nothing" {
   expect_order(["test-rig-9-rc1", "test-rig-9", "test-rig-10"])
   expect_order(["amr2-test-1.9", "amr2-test-1.10-rc1", "amr2-test-1.10"])
-  expect_order(["prototype", "prototype-dev", "é1-rc1", "é1", "é1é"])
+  expect_order(["fw-2.3", "fw-beta-2.4", "é1-rc1", "é1", "é1é"])
 }
 
 test "a release with a name and no number comes after its trial builds" {
   expect_order(["orion-beta", "orion-rc9", "orion-RC10", "orion", "pluto-rc1", "pluto"])
+  expect_order(["prototype-dev-rc1", "prototype-dev", "prototype"])
 }
 
 test "a trial word can follow a bracket, a slash or a word processor's dash" {
@@ -90,8 +91,9 @@ table Piece | text: Str {
 
 fn spelled(pieces: [Piece]) -> Text { pieces.map(piece => piece.text).join("") }
 
-fn is_older(a: Str, b: Str) -> Bool {
-  Label(a, usual_trial_words).is_before(Label(b, usual_trial_words))
+fn is_older(a: Str, b: Str, builds: [Text] = []) -> Bool {
+  names = named_releases_of(builds)
+  Label(a, usual_trial_words, names).is_before(Label(b, usual_trial_words, names))
 }
 
 type Spellings = List<List<Piece>> where it.size <= 12
@@ -99,7 +101,7 @@ type Spellings = List<List<Piece>> where it.size <= 12
 test "any labels have one order" (spellings: Spellings) {
   builds = oldest_first(Set.of(spellings.map(pieces => spelled(pieces))).keys(), [])
   for i, a in builds {
-    for j, b in builds { expect is_older(a, b) == (i < j) }
+    for j, b in builds { expect is_older(a, b, builds) == (i < j) }
   }
 }
 
@@ -125,7 +127,8 @@ test "however a release is spelled, it comes after itself with a trial suffix" (
 
 test "with no trial words at all, the order is strverscmp's" (a: List<Piece>, b: List<Piece>) {
   (first, second) = (spelled(a), spelled(b))
-  expect Label(first, []).is_before(Label(second, [])) == Versions.is_before(first, second)
+  expect Label(first, [], Set()).is_before(Label(second, [], Set()))
+    == Versions.is_before(first, second)
 }
 
 // However these are joined, they make no trial suffix. The words all come close to one.
