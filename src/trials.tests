@@ -57,6 +57,11 @@ test "the header has each column once" {
   expect read("Hours,{header}") fails BadLine { line: 1, problem: :not_csv(:duplicate_column) }
 }
 
+test "other columns can share a name, and a heading is trimmed like a cell" {
+  text = each("note,Note,{header}x,y,1.0,epoxy,full,1,0\n", "\u{a0}{header}1.0,epoxy,full,1,0\n")
+  expect refusal(text) == "accepted"
+}
+
 // These need quoting, or differ only in ways that mustn't be smoothed over.
 table Name | text: Str {
   plain    | "300kg"
