@@ -1,4 +1,5 @@
 import csv
+import random
 
 const header = "build,floor,payload,hours,faults\n"
 
@@ -112,4 +113,28 @@ test "a bad row is named wherever it is" (before: List<Row>, after: List<Row>) {
 
   // The header and the blank line count too.
   expect read(header + lines.join("")) fails BadLine { line: before.size + 3, problem: :bad_hours }
+}
+
+table Padding | text: Str {
+  nothing     | ""
+  space       | " "
+  no_break    | "\u{a0}"
+}
+
+test "other columns, and the order and padding of headings, change nothing" (
+  row: Row,
+  others: List<Name?>,
+  padding: Padding,
+  seed: u64,
+) {
+  [headings, cells] = csv.rows(header + csv_line(row.trial()), ',') else panic("there are two")
+  var columns = List.filled_by(headings.size, at => (headings[at], cells[at]))
+  for other in others { columns.push((other?.text else "", "7")) }
+  var rng = random.new(seed)
+  rng.shuffle(edit columns)
+
+  var writer = csv.Writer.for_programs(',')
+  writer.write_row(columns.map(((heading, _)) => "{padding.text}{heading}{padding.text}"))
+  writer.write_row(columns.map(((_, value)) => value))
+  expect read(writer.take_text()) == [row.trial()]
 }
