@@ -43,11 +43,14 @@ pub fn BadLine.message(self) -> Text {
   "line {@line}: {reason}"
 }
 
-fn cell(row: csv.Reader, column: Column) -> Str {
-  unicode.trim(row.get(column.name) else panic("the header was checked"))
+// A row's cells, with the heading of each.
+data Cells { headings: [Text], values: [Text] } where headings.size == values.size
+
+fn cell(row: Cells, column: Column) -> Str {
+  unicode.trim(row.values[row.headings.find(column.name) else panic("the header was checked")])
 }
 
-fn read_name(row: csv.Reader, column: Column, may_be_blank: Bool) -> Text {
+fn read_name(row: Cells, column: Column, may_be_blank: Bool) -> Text {
   name = cell(row, column)
   if name.is_empty() and not may_be_blank { fail Problem.blank(column) }
   if name.chars.any(char => char.is_unsafe_to_print()) { fail Problem.unprintable(column) }
@@ -63,7 +66,9 @@ fn read_tally(hours_cell: Str, faults_cell: Str) -> Tally {
   Tally { hours, faults }
 }
 
-fn read_trial(row: csv.Reader) -> Trial {
+fn read_trial(headings: [Text], values: [Text]) -> Trial {
+  if values.size != headings.size { fail Problem.not_csv(:wrong_cell_count) }
+  row = Cells { headings, values }
   build = read_name(row, :build, may_be_blank: false)
   counts = read_tally(cell(row, :hours), cell(row, :faults))
 
@@ -74,17 +79,29 @@ fn read_trial(row: csv.Reader) -> Trial {
   Trial { build, condition: Condition { floor, payload }, tally: counts }
 }
 
-fn read_header(text: Str) -> csv.Reader {
-  var reader = csv.named_reader(text, ',')
-  reader.rename_columns(name => name.trim().lower_ascii())
-  if Column.all.first_where(column => not reader.names.has(column.name)) is some(column) {
-    fail BadLine { line: reader.line, problem: :missing_column(column) }
+// csv.named_reader isn't used, because it refuses a repeated name even among the ignored columns.
+fn read_headings(edit reader: csv.Reader) -> List<Text> {
+  headings: List<Text> = if reader.next() {
+    reader.row.map(name => unicode.trim(name).lower_ascii())
+  } else {
+    []
   }
 
-  reader
+  for column in Column.all {
+    count = headings.count(heading => heading == column.name)
+    if count == 0 {
+      fail BadLine { line: reader.line, problem: :missing_column(column) }
+    }
+
+    if count > 1 {
+      fail BadLine { line: reader.line, problem: :not_csv(:duplicate_column) }
+    }
+  }
+
+  headings
 }
 
-fn read_rows(take reader: csv.Reader) -> List<Trial> {
+fn read_rows(take reader: csv.Reader, headings: [Text]) -> List<Trial> {
   // **No row is dropped.** It reads to the end, and each call but that last one gives a trial.
   claim if succeeds { last csv.Reader.next returned false }
   claim if succeeds { result.size == csv.Reader.next.calls.size - 1 }
@@ -94,7 +111,7 @@ fn read_rows(take reader: csv.Reader) -> List<Trial> {
     invariant trials.size == csv.Reader.next.calls.size
 
     line = reader.line
-    trial = read_trial(reader) catch problem { fail BadLine { line, problem } }
+    trial = read_trial(headings, reader.row) catch problem { fail BadLine { line, problem } }
 
     // Every later sum is a part of this one, so none of them can overflow.
     total = total.checked_plus(trial.tally) else fail BadLine { line, problem: :too_large }
@@ -106,7 +123,11 @@ fn read_rows(take reader: csv.Reader) -> List<Trial> {
 
 // Returns a trial for each row, or fails at the first line that can't be used.
 pub fn read(text: Str) -> List<Trial> {
-  read_rows(read_header(text)) catch csv.ParseError(e) {
+  var reader = csv.reader(text, ',')
+  {
+    headings = read_headings(edit reader)
+    read_rows(reader, headings)
+  } catch csv.ParseError(e) {
     fail BadLine { line: e.line, problem: :not_csv(e.kind) }
   }
 }

@@ -47,6 +47,7 @@ test "a row that can't be used is named" {
     ("1.1,epoxy,full,9223372036854,0", :too_large),
     ("1.1,epoxy,full,1,9223372036854775807", :too_large),
     ("1.1,epoxy,full,1", :not_csv(:wrong_cell_count)),
+    ("1.1,epoxy,full,1,5,0", :not_csv(:wrong_cell_count)),
   ] {
     expect refusal("{header}1.0,epoxy,full,1,1\n{row}\n") == BadLine { line: 3, problem }.message()
   }
