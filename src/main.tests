@@ -75,8 +75,13 @@ test "input that can't be used prints no report" with scenarios {
     expect run_command("", input: "{header}1.0,,,0,0\n1.1,,,0,0\n")
       == refused(1, "no build has any driving time")
 
-    write_file("latin1.csv", concat([header, [0xe9]]))
-    expect run_command("latin1.csv") == refused(1, "the input isn't UTF-8")
+    write_file("latin1.csv", concat([
+      header,
+      "1,béton,full,1,0\r\n\n2,b",
+      [0xe9],
+      "ton,full,1,0\n",
+    ]))
+    expect run_command("latin1.csv") == refused(1, "line 4: the text isn't UTF-8")
   })
 }
 
