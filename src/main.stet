@@ -23,14 +23,13 @@ Options is cli.Cli { file as "FILE", trial_words as "--trial-suffix WORD" }
 
 type Failure = bad_trials(Text) | read_failed(Text) | write_failed(Text)
 
-fn read_input(file: cli.File?) -> Text {
-  bytes = io.reader_or_stdin(file?.path()).read_all() catch e { fail Failure.read_failed("{e}") }
-  bytes.into_text() else fail Failure.bad_trials("the input isn't UTF-8")
+fn read_input(file: cli.File?) -> List<u8> {
+  io.reader_or_stdin(file?.path()).read_all() catch e { fail Failure.read_failed("{e}") }
 }
 
 fn run(options: Options) {
   input = read_input(options.file)
-  rows = trials.read(input) catch e { fail Failure.bad_trials(e.message()) }
+  rows = trials.read(trials.decode(input)) catch e { fail Failure.bad_trials(e.message()) }
   past = History(rows, options.trial_words) catch e { fail Failure.bad_trials(e.message) }
   finding = Finding(past.runs, past.builds.size)
   text = report.write(past.builds, finding, advice.next_trial(finding))

@@ -17,6 +17,7 @@ table Column {
 }
 
 pub type Problem =
+  | not_utf8
   | not_csv(csv.ErrorKind)
   | missing_column(Column)
   | blank(Column)
@@ -30,6 +31,7 @@ pub data BadLine { line: Size, problem: Problem }
 
 pub fn BadLine.message(self) -> Text {
   reason: Text = match @problem {
+    :not_utf8 => "the text isn't UTF-8"
     :not_csv(kind) => "{kind.message()}"
     :missing_column(column) => "there's no column named {column.name}"
     :blank(column) => "the {column.name} is blank"
@@ -119,6 +121,14 @@ fn read_rows(take reader: csv.Reader, headings: [Text]) -> List<Trial> {
   }
 
   trials
+}
+
+// Returns a file's text, or fails at the first line that isn't UTF-8.
+pub fn decode(bytes: [u8]) -> Str {
+  bytes.utf8() else {
+    at = bytes.find_invalid_utf8() else panic("it isn't UTF-8")
+    fail BadLine { line: 1 + bytes[..at].count(byte => byte == '\n'), problem: :not_utf8 }
+  }
 }
 
 // Returns a trial for each row, or fails at the first line that can't be used.
