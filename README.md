@@ -66,7 +66,7 @@ The proofs cover every input for which the program returns an answer. That it do
 - A build has evidence just when it was driven under a condition that has another build driven and a fault.
 - The suspects hold at least 95%, and no narrower span does without parting a build that has no evidence from the next. If there's such a span, suspects are named. Of two that are as narrow, it's the likelier, and then the older.
 - The build just before the suspects has evidence, and so was driven, unless it's the oldest. So has the last suspect, unless it's the newest.
-- With several suspects, the next trial is of one that divides their chance most evenly. With one, it's of that build and the one before, and with none, of the oldest and the newest. It's under a condition that's been driven, and no longer than that condition's hours so far, rounded up.
+- With several suspects, the next trial is of one that divides their chance most evenly, and may add the build before the suspects and the last of them. With one, it's of that build and the one before, and with none, of the oldest and the newest. It's under a condition that's been driven, and lasts at least an hour, but no longer than that condition's hours so far, rounded up.
 - A trial to narrow the span has like driving to compare its suspect with. Under its condition, the builds before the span, and those from its end on, either have as many hours as that suspect will, or one of them is driven too.
 
 **The order.** A label that's cut into its release's parts and then more compares as older than that release, whatever the C code answers. Cutting the labels, and the order that the sort gives, are only tested.
@@ -76,7 +76,7 @@ The proofs cover every input for which the program returns an answer. That it do
 - Finding the suffixes, `strverscmp` itself and the sorted order. Generated versions have to come out in the order of their numbers and suffixes.
 - The scores and chances, which use floating point, and so also that the scoring keeps conditions apart. Both are compared with plain models. In simulated histories, under 5% blame a build when nothing changed, and at least 95% of the spans hold the true build.
 - Which condition the next trial is under, and that it's long enough. Following the advice in simulation finds the true build at least 95 times in 100.
-- The report's text, the choice of the split that's shown, and that the command passes each step's answer to the next. For generated files, the verdict and both tables are compared with the file's rows and with the scores. The line about the next trial and the exit codes are tested on fixed files.
+- The report's text, the choice of the split that's shown, and that the command passes each step's answer to the next. For generated files, the verdict and both tables are compared with the file's rows and with the scores. The line about the next trial is compared with the advice. The exit codes are tested on fixed files.
 - Size. A script checks the answers for a million trials, of 100,000 builds or 50,000 conditions. Timed by hand, the slower takes about four seconds.
 
 ## What's checked as it runs

@@ -32,6 +32,8 @@ fn rate(counts: Tally) -> F64 { F64(counts.faults) / F64(counts.hours) }
 // Comparing two builds with each other takes twice as long as placing one between two known rates.
 // A rate from few hours is a poor guide, so no trial is longer than all of the series so far.
 fn hours_for(is_narrowing: Bool, series: Series, low_rate: F64, high_rate: F64) -> Int {
+  claim 1 <= result <= series.total.hours.to_int(:ceiling)
+
   gap = high_rate.sqrt() - low_rate.sqrt()
   wanted = (if is_narrowing { separation } else { 2.0 * separation }) / (gap * gap)
   so_far = series.total.hours.to_int(:ceiling)
@@ -149,9 +151,10 @@ pub fn next_trial(finding: Finding) -> NextTrial {
       and (newer is not some(last) or last == span.last)
   }
 
-  // It's under a condition that's been driven, and no longer than the driving there so far.
+  // It's under a condition that's been driven, and lasts from an hour up to the driving there so
+  // far.
   claim any one in finding.series {
-    one.condition == result.condition and result.hours <= one.total.hours.to_int(:ceiling)
+    one.condition == result.condition and 1 <= result.hours <= one.total.hours.to_int(:ceiling)
   }
 
   // **The trial can narrow the span.** Its own condition has enough to compare the suspect with.

@@ -185,6 +185,17 @@ fn expect_verdict(line: Str, finding: Finding) {
   expect line.ends_with(" ({count}{percent(held.sum(), whole)} chance)")
 }
 
+fn expect_next_trial(line: Str, next: advice.NextTrial) {
+  (builds, some(rest)) =
+    line.trim_prefix("Next trial: drive ").cut_text(" for ") else panic("it has no length")
+  expect builds.replace(" and ", ", ") == next.plan.builds().map(build => names[build]).join(", ")
+  expect rest.starts_with("{next.hours.with_commas()} hour")
+  expect rest.contains(" each ") == (next.plan.builds().size > 1)
+  expect rest.contains(
+    " on floor {next.condition.floor} with payload {next.condition.payload}, to "
+  )
+}
+
 fn sides(runs: [Run], build: Int) -> Text {
   groups = [
     runs.filter(run => run.build < build),
@@ -242,6 +253,7 @@ test "the printed report agrees with the file's rows" (samples: FewSamples) with
     [summary, builds, split] = report_of(runs) else panic("a report has three parts")
     finding = Finding(runs, build_count)
     expect_verdict(summary[0], finding)
+    expect_next_trial(summary[1], advice.next_trial(finding))
     expect_builds(builds, runs, finding, named_suspects(summary[0]))
     expect_split(split, runs, finding)
   })

@@ -21,6 +21,7 @@ pub type Series {
   // **Like conditions.** No run is from another floor or payload.
   claim every run in @runs { run.condition == @condition }
   // **No driving, no evidence.** A split has driving time on both sides.
+  claim @total.hours > 0
   claim every run in @runs { run.tally.hours > 0 }
   claim every split in @splits { split.before.hours > 0 and split.after.hours > 0 }
   // **Exact sums.** A split's sides add up to the total of the runs.
@@ -75,6 +76,7 @@ fn total_of(runs: [Run]) -> Tally {
 }
 
 fn Series.new(condition: Condition, take runs: List<Run>) -> Series {
+  proved require not runs.is_empty()
   proved require every run in runs { run.condition == condition and run.tally.hours > 0 }
   claim result.condition == condition and is_permutation(result.runs, old runs)
   claim is_total(result.total, old runs)
