@@ -68,12 +68,12 @@ fn CompensatedSum.add(edit self, amount: F64) {
   @lost += (larger - @rounded) + smaller
 }
 
-// Returns, for each build, the sum of `value` over the splits that cover it. A split is added at
+// Returns, for each build, the sum of the amounts of the splits that cover it. A split is added at
 // one end and taken off at the other, so a long one costs no more than a short one.
-fn sum_by_build(splits: [Split], build_count: Size, value: fn(Split) -> F64) -> List<F64> {
+fn sum_by_build(splits: [Split], build_count: Size, amount_at: fn(Int) -> F64) -> List<F64> {
   var changes = List.filled(build_count + 1, CompensatedSum {})
-  for split in splits {
-    amount = value(split)
+  for at, split in splits {
+    amount = amount_at(at)
     changes[split.older + 1].add(amount)
     changes[split.newer + 1].add(-amount)
   }
@@ -99,12 +99,13 @@ pub fn by_build(all: [Series], build_count: Size) -> List<F64?> {
 
   possible_reaches = reaches(all.count(series => series.has_evidence()))
   var scores = List.filled(build_count, -F64.infinity())
-  for reach in possible_reaches {
-    (log_spared, log_reached) = ((1.0 - reach).ln(), reach.ln())
-    for (rise, chance) in possible_rises() {
-      log_weight = (chance / F64(possible_reaches.size)).ln()
-      sums = sum_by_build(splits, build_count, split => {
-        log_add(log_spared, log_reached + rise.score(split))
+  for (rise, chance) in possible_rises() {
+    log_weight = (chance / F64(possible_reaches.size)).ln()
+    split_scores = splits.map(split => rise.score(split))
+    for reach in possible_reaches {
+      (log_spared, log_reached) = ((1.0 - reach).ln(), reach.ln())
+      sums = sum_by_build(splits, build_count, at => {
+        log_add(log_spared, log_reached + split_scores[at])
       })
 
       for build, sum in sums { scores[build] = log_add(scores[build], log_weight + sum) }
