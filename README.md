@@ -37,7 +37,7 @@ Builds go in the order of glibc's `strverscmp`, except that a trial build such a
 
     tmp/main --trial-suffix field examples/trials.csv
 
-It exits with 0 if it prints a report, with or without suspects, 1 if the trials can't be used, 2 for a wrong option or a file that can't be read, and 3 if the output was lost.
+It exits with 0 if it prints a report, with or without suspects, 1 if the trials can't be used, 2 for a wrong option or a file that can't be read, and 3 if the output was lost. A closed pipe, as after `| head`, ends it quietly with 141.
 
 ## The report
 - **Hours** and **Faults** are a build's totals under all conditions. They're only there to check against your records.
@@ -46,12 +46,12 @@ It exits with 0 if it prints a report, with or without suspects, 1 if the trials
 - **Suspects** are the narrowest span with a chance of 95% or more. "No suspects yet" doesn't mean that the builds are free of faults.
 - **The last table** shows where each hour and fault went at the split with the highest score.
 
-The chances assume one lasting rise, whose size may differ between conditions, and faults that come independently at a steady rate under each condition. If faults come in bursts, as from one bad robot, the chances are too confident. src/scores.stet has the method.
+The chances assume one lasting rise, whose size may differ between conditions, and faults that come independently at a steady rate under each condition. If the rate also fell, a real rise can be missed, so give it just the builds since the fall. If faults come in bursts, as from one bad robot, the chances are too confident. src/scores.stet has the method.
 
 ## What's proved
 The proofs cover every input for which the program returns an answer. That it doesn't crash is only tested.
 
-**The rows.** These stop at the cells: reading their names and numbers is only tested.
+**The rows.** These stop at the cells: reading the header, and the cells' names and numbers, is only tested.
 - If a file is accepted, it was read to its end, and there are as many trials as the CSV reader found rows.
 - Trials that were read are refused just when they have fewer than two builds or no driving time.
 - The builds are the trials' labels, each once. Each trial is kept, with its own build, condition, hours and faults.
@@ -74,8 +74,8 @@ The proofs cover every input for which the program returns an answer. That it do
 ## What's only tested
 - Reading the cells, on generated files that have to read back exactly, and naming a row that can't be used.
 - Finding the suffixes, `strverscmp` itself and the sorted order. Generated versions have to come out in the order of their numbers and suffixes.
-- The scores and chances, which use floating point, and so also that the scoring keeps conditions apart. Both are compared with plain models. In simulated histories, under 5% blame a build when nothing changed, and at least 95% of the spans hold the true build.
-- Which condition the next trial is under, and that it's long enough. Following the advice in simulation finds the true build at least 95 times in 100.
+- The scores and chances, which use floating point, and so also that the scoring keeps conditions apart. Both are compared with plain models. In simulated histories, under 5% blame a build when nothing changed, and after a fourfold rise, at least 95% of the spans hold the true build. A rise that's barely detectable is placed less well: about 90% of the spans held it, in a simulation run by hand.
+- Which condition the next trial is under, that it's long enough, and that it adds no build without need. Following the advice in simulation finds the build of a threefold rise at least 95 times in 100.
 - The report's text, the choice of the split that's shown, and that the command passes each step's answer to the next. For generated files, the verdict and both tables are compared with the file's rows and with the scores. The line about the next trial is compared with the advice. The exit codes are tested on fixed files.
 - Size. A script checks the answers for a million trials, of 100,000 builds or 50,000 conditions. Timed by hand, the slower takes about four seconds.
 
