@@ -126,6 +126,7 @@ spec fn can_be_judged(suspect: Int, span: Span, runs: [Run], next: NextTrial) ->
     and (newer >= needed or driven.any(build => build >= span.last))
 }
 
+// Drives `suspect`, and the nearest build on each side of the span that has too few hours.
 fn narrowing(suspect: Size, span: Span, series: Series, hours: Int) -> Plan {
   own = hours_of(series, at => at == suspect)
   older_lead = (hours_of(series, at => at < span.first) - own).to_int(:floor)
