@@ -17,6 +17,19 @@ fn first_line(arguments: Str, rows: Str) -> Text {
   run_command(arguments, input: "{header}{rows}").stdout.lines()[0]
 }
 
+fn output_for(rows: Str) -> Text {
+  outcome = run_command("", input: "{header}{rows}")
+  expect outcome.exit_code == 0 and outcome.stderr == ""
+  outcome.stdout
+}
+
+// Returns rows for builds 1.1, 1.2 and so on, each driven for 100 hours under one condition.
+fn rows_with(fault_counts: [Int]) -> Text {
+  var rows = ""
+  for at, count in fault_counts { rows.add("1.{at + 1},epoxy,full,100,{count}\n") }
+  rows
+}
+
 test "the example's report is the same from a file, from standard input and in any order"
     with scenarios {
   with_tool(() => {
@@ -91,6 +104,184 @@ test "--trial-suffix adds a word" with scenarios {
     expect first_line("", rows).starts_with("No suspects yet")
     expect first_line("--trial-suffix field", rows) == "Suspect: 1.0 (99.9% chance)"
     expect run_command("--trial-suffix field2").exit_code == 2
+  })
+}
+
+test "a fall doesn't hide a later rise" with scenarios {
+  with_tool(() => {
+    expect output_for(rows_with([100, 100, 2, 2, 40, 40])) == """
+      Suspect: 1.5 (99.9% chance)
+      Next trial: drive 1.4 and 1.5 for 23 hours each on floor epoxy with payload full, to confirm
+      Cut before 1.3, where the fault became less common
+      Set aside: 1.1 to 1.2 (200 h, 200 faults)
+
+      Build  Hours  Faults  Score  Chance
+      1.3      100       2      -       -
+      1.4      100       2    6.7   <0.1%
+      1.5      100      40   17.4   99.9%  suspect
+      1.6      100      40    3.5   <0.1%
+
+      The split just before 1.5 scores highest:
+                      Before          After           Used
+      Floor  Payload   hours  faults  hours  faults  hours  faults
+      epoxy  full        200       4    200      80    400      84
+      Total              200       4    200      80    400      84
+
+      """
+  })
+}
+
+test "a cut goes after a build that wasn't driven" with scenarios {
+  with_tool(() => {
+    rows = """
+      1.1,epoxy,full,100,100
+      1.2,epoxy,full,100,100
+      1.3,,,0,0
+      1.4,epoxy,full,100,2
+      1.5,epoxy,full,100,2
+      1.6,,,0,0
+      1.7,epoxy,full,100,15
+      1.8,epoxy,full,100,15
+      """
+    expect output_for(rows) == """
+      Suspects: 1.6 to 1.7 (2 builds, 99.8% chance)
+      Next trial: drive 1.6 for 45 hours on floor epoxy with payload full, to narrow the span
+      Cut before 1.4, where the fault became less common
+      Set aside: 1.1 to 1.3 (200 h, 200 faults)
+
+      Build  Hours  Faults  Score  Chance
+      1.4      100       2      -       -
+      1.5      100       2    1.4   <0.1%
+      1.6        0       -    4.2   49.9%  suspect, not driven
+      1.7      100      15    4.2   49.9%  suspect
+      1.8      100      15    0.7   <0.1%
+
+      The split just before 1.7 scores highest:
+                      Before          After           Used
+      Floor  Payload   hours  faults  hours  faults  hours  faults
+      epoxy  full        200       4    200      30    400      34
+      Total              200       4    200      30    400      34
+
+      """
+  })
+}
+
+test "with no suspects, the builds since the fall are reported" with scenarios {
+  with_tool(() => {
+    expect output_for(rows_with([100, 100, 5, 6, 4])) == """
+      No suspects yet: the chance of a rise is 24.2%, and it takes 95% to name any.
+      Next trial: drive 1.3 and 1.5 for 300 hours each on floor epoxy with payload full, to look for a rise
+      Cut before 1.3, where the fault became less common
+      Set aside: 1.1 to 1.2 (200 h, 200 faults)
+
+      Build  Hours  Faults  Score  Chance
+      1.3      100       5      -       -
+      1.4      100       6   -0.4   14.1%
+      1.5      100       4   -0.6   10.0%
+
+      The split just before 1.4 scores highest:
+                      Before          After           Used
+      Floor  Payload   hours  faults  hours  faults  hours  faults
+      epoxy  full        100       5    200      10    300      15
+      Total              100       5    200      10    300      15
+
+      """
+  })
+}
+
+test "the newest stretch with suspects is reported" with scenarios {
+  with_tool(() => {
+    expect output_for(rows_with([400, 600, 600, 40, 80, 1])) == """
+      Suspect: 1.5 (99.3% chance)
+      Next trial: drive 1.4 and 1.5 for 79 hours each on floor epoxy with payload full, to confirm
+      Cut before 1.4 and 1.6, where the fault became less common
+      Set aside: 1.1 to 1.3 (300 h, 1,600 faults), which has suspects too
+      Set aside: 1.6 (100 h, 1 fault)
+
+      Build  Hours  Faults  Score  Chance
+      1.4      100      40      -       -
+      1.5      100      80    2.2   99.3%  suspect
+
+      The split just before 1.5 scores highest:
+                      Before          After           Used
+      Floor  Payload   hours  faults  hours  faults  hours  faults
+      epoxy  full        100      40    100      80    200     120
+      Total              100      40    100      80    200     120
+
+      """
+  })
+}
+
+test "if no stretch has two driven builds, the whole file is reported" with scenarios {
+  with_tool(() => {
+    expect output_for(rows_with([100, 2])) == """
+      No suspects yet: the chance of a rise is <0.1%, and it takes 95% to name any.
+      Next trial: drive 1.1 and 1.2 for 62 hours each on floor epoxy with payload full, to look for a rise
+
+      Build  Hours  Faults  Score  Chance
+      1.1      100     100      -       -
+      1.2      100       2   -3.0   <0.1%
+
+      The split just before 1.2 scores highest:
+                      Before          After           Used
+      Floor  Payload   hours  faults  hours  faults  hours  faults
+      epoxy  full        100     100    100       2    200     102
+      Total              100     100    100       2    200     102
+
+      """
+  })
+}
+
+test "a move to an easier floor isn't a fall" with scenarios {
+  with_tool(() => {
+    rows = """
+      1.1,steel,full,100,100
+      1.2,steel,full,100,100
+      1.3,epoxy,full,100,2
+      1.4,epoxy,full,100,3
+      """
+    expect output_for(rows) == """
+      No suspects yet: the chance of a rise is 41.1%, and it takes 95% to name any.
+      Next trial: drive 1.1 and 1.4 for 32 hours each on floor steel with payload full, to look for a rise
+
+      Build  Hours  Faults  Score  Chance
+      1.1      100     100      -       -
+      1.2      100     100   -0.5    6.9%
+      1.3      100       2      -   19.6%
+      1.4      100       3   -0.1   14.6%
+
+      The split just before 1.4 scores highest:
+                      Before          After           Used
+      Floor  Payload   hours  faults  hours  faults  hours  faults
+      epoxy  full        100       2    100       3    200       5
+      Total              100       2    100       3    200       5
+      Left out: floor steel with payload full, driven only before the split (200 h, 200 faults)
+
+      """
+  })
+}
+
+test "a file that names suspects isn't cut at a later fall" with scenarios {
+  with_tool(() => {
+    expect output_for(rows_with([2, 2, 40, 40, 2, 2])) == """
+      Suspect: 1.3 (99.9% chance)
+      Next trial: drive 1.2 and 1.3 for 54 hours each on floor epoxy with payload full, to confirm
+
+      Build  Hours  Faults  Score  Chance
+      1.1      100       2      -       -
+      1.2      100       2    3.6   <0.1%
+      1.3      100      40    8.9   99.9%  suspect
+      1.4      100      40   -0.7   <0.1%
+      1.5      100       2   -2.0   <0.1%
+      1.6      100       2   -1.4   <0.1%
+
+      The split just before 1.3 scores highest:
+                      Before          After           Used
+      Floor  Payload   hours  faults  hours  faults  hours  faults
+      epoxy  full        200       4    400      84    600      88
+      Total              200       4    400      84    600      88
+
+      """
   })
 }
 
