@@ -1,5 +1,7 @@
 // These tests run the real main on a simulated machine.
 import server/scenarios { CommandResult, run_command, write_file }
+import ./findings { Finding }
+import ./plain_stretches { PlainStretch }
 import ./samples { Place, Sample, build_count, names, runs_of }
 import ./series { Run }
 
@@ -285,6 +287,21 @@ test "a file that names suspects isn't cut at a later fall" with scenarios {
   })
 }
 
+type Length = Int where 1 <= it <= 5
+type Level = Int where 200 <= it <= 5000
+
+test "a fault that was mended is found in the build where it came back" (
+  before: (Length, Level),
+  mended_for: Length,
+  after: (Length, Level),
+) with scenarios {
+  until_back: List<Int> = List.filled(before.0, Int(before.1)) + List.filled(mended_for, 10)
+  with_tool(() => {
+    verdict = first_line("", rows_with(until_back + List.filled(after.0, Int(after.1))))
+    expect verdict.words().get(1) == "1.{until_back.size + 1}"
+  })
+}
+
 // The rest of this file checks whole reports against the rows that they came from.
 
 // Returns the report's summary, its table of builds and its split, as lines with single spaces.
@@ -324,10 +341,10 @@ fn has_evidence(runs: [Run], build: Int) -> Bool {
 }
 
 // Returns the first and the last suspect that the report's first line names.
-fn named_suspects(line: Str) -> (Int, Int)? {
+fn named_suspects(line: Str, labels: [Text]) -> (Int, Int)? {
   position = match line.words().list() {
-    ["Suspect:", name, ..] => (names.find(name), names.find(name))
-    ["Suspects:", first, "to", last, ..] => (names.find(first), names.find(last))
+    ["Suspect:", name, ..] => (labels.find(name), labels.find(name))
+    ["Suspects:", first, "to", last, ..] => (labels.find(first), labels.find(last))
     else => return none
   }
 
@@ -342,8 +359,14 @@ fn percent(part: Int, whole: Int) -> Text {
 }
 
 // The scores and weights come from `finding`, since they have their own models.
-fn expect_builds(lines: [Text], runs: [Run], finding: Finding, suspects: (Int, Int)?) {
-  expect lines.size == 1 + build_count
+fn expect_builds(
+  lines: [Text],
+  labels: [Text],
+  runs: [Run],
+  finding: Finding,
+  suspects: (Int, Int)?,
+) {
+  expect lines.size == 1 + labels.size
   for at, build in finding.builds {
     own = runs.filter(run => run.build == at and run.tally.hours > 0)
     var remarks = List<Text>()
@@ -357,11 +380,11 @@ fn expect_builds(lines: [Text], runs: [Run], finding: Finding, suspects: (Int, I
       natural => (natural * F64(1).exp().log10()).to_fixed(1).replace("-0.0", "0.0")
     ) else "-"
     chance = if at == 0 { "-" } else { percent(build.candidate.weight, finding.total_weight()) }
-    expect lines[1 + at] == "{names[at]} {driving} {score} {chance} {remarks.join(", ")}".trim()
+    expect lines[1 + at] == "{labels[at]} {driving} {score} {chance} {remarks.join(", ")}".trim()
   }
 }
 
-fn expect_verdict(line: Str, finding: Finding) {
+fn expect_verdict(line: Str, labels: [Text], finding: Finding) {
   weights = finding.builds.map(build => build.candidate.weight)
   whole = finding.no_rise_weight + weights.sum()
   span = finding.suspects else {
@@ -372,14 +395,14 @@ fn expect_verdict(line: Str, finding: Finding) {
 
   held = weights[span.first..span.last + 1]
   count = if held.size == 1 { "" } else { "{held.size} builds, " }
-  expect named_suspects(line) == (span.first, span.last)
+  expect named_suspects(line, labels) == (span.first, span.last)
   expect line.ends_with(" ({count}{percent(held.sum(), whole)} chance)")
 }
 
-fn expect_next_trial(line: Str, next: advice.NextTrial) {
+fn expect_next_trial(line: Str, labels: [Text], next: advice.NextTrial) {
   (builds, some(rest)) =
     line.trim_prefix("Next trial: drive ").cut_text(" for ") else panic("it has no length")
-  expect builds.replace(" and ", ", ") == next.plan.builds().map(build => names[build]).join(", ")
+  expect builds.replace(" and ", ", ") == next.plan.builds().map(build => labels[build]).join(", ")
   expect rest.starts_with("{next.hours.with_commas()} hour")
   expect rest.contains(" each ") == (next.plan.builds().size > 1)
   expect rest.contains(
@@ -396,9 +419,9 @@ fn sides(runs: [Run], build: Int) -> Text {
   groups.map(group => "{hours(group)} {faults(group)}").join(" ")
 }
 
-fn plain_split(runs: [Run], build: Int) -> List<Text> {
+fn plain_split(labels: [Text], runs: [Run], build: Int) -> List<Text> {
   var lines: List<Text> = [
-    "The split just before {names[build]} scores highest:",
+    "The split just before {labels[build]} scores highest:",
     "Before After Used",
     "Floor Payload hours faults hours faults hours faults",
   ]
@@ -423,7 +446,7 @@ fn plain_split(runs: [Run], build: Int) -> List<Text> {
   lines + left_out
 }
 
-fn expect_split(lines: [Text], runs: [Run], finding: Finding) {
+fn expect_split(lines: [Text], labels: [Text], runs: [Run], finding: Finding) {
   highest = finding.builds.filter_map(build => build.score).max() else {
     expect not Place.all.any(place => is_telling(like(runs, place)))
     expect lines
@@ -432,7 +455,42 @@ fn expect_split(lines: [Text], runs: [Run], finding: Finding) {
   }
 
   build = finding.builds.find_last_where(each => each.score == highest) else panic("it's one's")
-  expect lines == plain_split(runs, build)
+  expect lines == plain_split(labels, runs, build)
+}
+
+fn plain_cut_lines(all: [PlainStretch], shown: PlainStretch) -> List<Text> {
+  if shown.size == build_count { return [] }
+
+  var cuts: Text = names[all[1].first]
+  for at in 2..all.size {
+    cuts.add("{if at == all.size - 1 { " and" } else { "," }} {names[all[at].first]}")
+  }
+
+  var lines: List<Text> = ["Cut before {cuts}, where the fault became less common"]
+  for one in all {
+    if one.first == shown.first { continue }
+    end: Text = if one.size > 1 { " to {names[one.first + one.size - 1]}" } else { "" }
+    lines.push(
+      "Set aside: {names[one.first]}{end} "
+        + "({hours(one.runs)} h, {faults(one.runs).with_noun("fault", "faults")})"
+        + if one.has_suspects() { ", which has suspects too" } else { "" }
+    )
+  }
+
+  lines
+}
+
+fn expect_report(runs: [Run]) {
+  [summary, builds, split] = report_of(runs) else panic("a report has three parts")
+  whole = PlainStretch { first: 0, size: build_count, runs }
+  shown = whole.reported()
+  labels = names[shown.first..shown.first + shown.size]
+  finding = Finding(shown.runs, shown.size)
+  expect_verdict(summary[0], labels, finding)
+  expect_next_trial(summary[1], labels, advice.next_trial(finding))
+  expect summary[2..] == plain_cut_lines(whole.cut_up(), shown)
+  expect_builds(builds, labels, shown.runs, finding, named_suspects(summary[0], labels))
+  expect_split(split, labels, shown.runs, finding)
 }
 
 type FewSamples = List<Sample> where it.size <= 16
@@ -440,12 +498,17 @@ type FewSamples = List<Sample> where it.size <= 16
 test "the printed report agrees with the file's rows" (samples: FewSamples) with scenarios {
   runs = runs_of(samples)
   if runs.all(run => run.tally.hours == 0) { return }
-  with_tool(() => {
-    [summary, builds, split] = report_of(runs) else panic("a report has three parts")
-    finding = Finding(runs, build_count)
-    expect_verdict(summary[0], finding)
-    expect_next_trial(summary[1], advice.next_trial(finding))
-    expect_builds(builds, runs, finding, named_suspects(summary[0]))
-    expect_split(split, runs, finding)
+  with_tool(() => expect_report(runs))
+}
+
+// Generated samples seldom have several falls, so this starts from a rate that keeps halving.
+test "the printed report agrees with the rows of a file with falls" (
+  halvings: [Bool; build_count],
+  extra: [Sample; 2],
+) with scenarios {
+  falling = List.filled_by(build_count, at => {
+    samples.run(at, :epoxy_full, 100, 3200 >> halvings[..at].count(halves => halves))
   })
+
+  with_tool(() => expect_report(falling + runs_of(extra[..each(0, 1, 2)])))
 }
