@@ -197,7 +197,7 @@ pub fn Finding.new(runs: [Run], build_count: Size) -> Finding {
   }
 
   all = series.by_condition(runs)
-  build_scores = scores.by_build(all, build_count)
+  build_scores = scores.by_build(all, build_count, :rise)
   (no_rise_weight, weights) = weigh(build_scores)
   evidence = evidence_by_build(all, build_count)
   prove every at in 0..build_count { evidence[at] == has_evidence(runs, at) } by {
@@ -242,14 +242,26 @@ pub fn Finding.total_weight(self) -> Int {
 
 // Returns the build with the highest score, or none if no build has one. A build with no evidence
 // ties with the next, so the newest of a tie is taken.
-pub fn Finding.likeliest(self) -> Size? {
+fn highest_scoring(build_scores: [F64?]) -> Size? {
   var best: Size? = none, highest = -F64.infinity()
-  for at, build in @builds {
-    if build.score is some(score) and score >= highest {
+  for at, build_score in build_scores {
+    if build_score is some(score) and score >= highest {
       best = at
       highest = score
     }
   }
 
   best
+}
+
+pub fn Finding.likeliest(self) -> Size? { highest_scoring(@builds.map(build => build.score)) }
+
+// Returns the build at which the fault most likely became less common, or none if the chances of a
+// fall at all of the builds total under 95%. They're weighed just as those of a rise are.
+pub fn Finding.fall(self) -> Size? {
+  fall_scores = scores.by_build(@series, @builds.size, :fall)
+  (no_fall_weight, weights) = weigh(fall_scores)
+  fall_weight = weights.sum()
+  if 100 * fall_weight < confidence_percent * (no_fall_weight + fall_weight) { return none }
+  highest_scoring(fall_scores)
 }

@@ -1,5 +1,6 @@
 import math
 import random
+import ./plain_stretches { PlainStretch }
 import ./samples { Place, Sample, build_count, history, run, runs_of }
 import ./tally { Hours }
 
@@ -75,7 +76,7 @@ test "a fourfold rise is usually found, and 95% of the spans hold its build" {
 test "the chances follow from the scores" (samples: List<Sample>) {
   runs = runs_of(samples.map(sample => Sample { ..sample, faults: sample.faults % 8 }))
   finding = Finding(runs, build_count)
-  build_scores = scores.by_build(series.by_condition(runs), build_count)
+  build_scores = scores.by_build(series.by_condition(runs), build_count, :rise)
   expect finding.builds.map(build => build.score) == build_scores
 
   rises = build_scores[1..].map(score => 0.5 / F64(build_count - 1) * (score else 0.0).exp())
@@ -128,4 +129,54 @@ test "a clear rise is located whatever its size under each condition" (
   })
 
   expect Finding(runs, build_count).suspects == Span { first: culprit, last: culprit }
+}
+
+test "a fall is a rise with the builds newest first" (samples: List<Sample>) {
+  most_faults = each(4, 256)
+  runs = runs_of(samples.map(sample => Sample {
+    ..sample,
+    faults: u8(Int(sample.faults) % most_faults),
+  }))
+
+  expect Finding(runs, build_count).fall()
+    == PlainStretch { first: 0, size: build_count, runs }.fall()
+}
+
+test "a fall takes as much evidence as a rise" {
+  for faults in 10..40 {
+    falling = Finding([run(0, :epoxy_full, 100, faults), run(1, :epoxy_full, 100, 10)], 2)
+    rising = Finding([run(0, :epoxy_full, 100, 10), run(1, :epoxy_full, 100, faults)], 2)
+    expect falling.fall() == rising.suspects?.first
+  }
+}
+
+test "of falls that tie, the newest is taken" {
+  runs = Place.all.flat_map(place => {
+    pair: List<Run> = [run(2 * Int(place), place, 100, 90), run(2 * Int(place) + 1, place, 100, 3)]
+    pair
+  })
+
+  expect Finding(runs, 6).fall() == 5
+}
+
+test "a change of condition, or a build that wasn't driven, isn't a fall" (samples: List<Sample>) {
+  // Each place keeps its own rate.
+  runs = samples.map(sample => {
+    hours = Int(sample.tenths_of_hours)
+    run(sample.build, sample.place, Hours(hours), hours * [50, 0, 7][Int(sample.place)])
+  })
+
+  expect Finding(runs, build_count).fall() is none
+}
+
+test "a fall is at a driven build, where some condition's own rate is lower from there on" (
+  samples: List<Sample>,
+) {
+  runs = runs_of(samples)
+  finding = Finding(runs, build_count)
+  build = finding.fall() else return
+  expect runs.any(one => one.build == build and one.tally.hours > 0)
+  expect finding.series.filter_map(one => one.split_at(build)).any(split => {
+    split.after.faults * split.before.hours.units < split.before.faults * split.after.hours.units
+  })
 }

@@ -88,14 +88,21 @@ fn sum_by_build(splits: [Split], build_count: Size, amount_at: fn(Int) -> F64) -
   sums
 }
 
+pub type Change = rise | fall
+
 // A build has no score if no series has evidence about it. The oldest never has one.
-pub fn by_build(all: [Series], build_count: Size) -> List<F64?> {
+pub fn by_build(all: [Series], build_count: Size, change: Change) -> List<F64?> {
   var splits = List<Split>()
   for series in all {
     if series.has_evidence() { splits.extend(series.splits) }
   }
 
   if splits.is_empty() { return List.filled(build_count, none) }
+
+  // A fall is the rise that would show if the builds came newest first, so the sides trade places.
+  if change is :fall {
+    for edit split in splits { swap(edit split.before, edit split.after) }
+  }
 
   possible_reaches = reaches(all.count(series => series.has_evidence()))
   var scores = List.filled(build_count, -F64.infinity())

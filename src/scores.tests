@@ -3,7 +3,7 @@ import ./samples { Place, Sample, build_count, run, runs_of }
 import ./series { Run }
 
 fn scores_of(runs: [Run], count: Size = build_count) -> List<F64?> {
-  by_build(series.by_condition(runs), count)
+  by_build(series.by_condition(runs), count, :rise)
 }
 
 fn score_of(runs: [Run], build: Int) -> F64 { scores_of(runs)[build] else panic("it has no score") }
