@@ -67,7 +67,7 @@ proof fn older_runs_come_first(runs: [Run], count: Int, older: Int) {
   }
 }
 
-fn total_of(runs: [Run]) -> Tally {
+pub fn total_of(runs: [Run]) -> Tally {
   claim is_total(result, runs)
 
   var total = tally.nothing

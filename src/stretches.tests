@@ -1,0 +1,89 @@
+import random
+import ./plain_stretches { PlainStretch }
+import ./samples { Place, Sample, build_count, drive, history, run }
+import ./tally { Hours }
+
+// Draws a patchy history whose rate mostly falls, so that it's often cut several times.
+fn falling_history(edit rng: random.Rng, count: Size) -> List<Run> {
+  var runs = List<Run>(), level = 100.0
+  for build in 0..count {
+    level *= [0.3, 0.5, 1.0, 1.0, 1.5][rng.below(5)]
+    for place in Place.all {
+      if rng.chance(0.5) {
+        runs.push(drive(edit rng, build, place, 100, place.per_hour * level))
+      }
+    }
+  }
+
+  rng.shuffle(edit runs)
+  runs
+}
+
+test "the stretches, and the one that's reported, match a plain model's" {
+  var rng = random.new(1), most_stretches = 0
+  for _ in 0..150 {
+    count = rng.between(2, 20)
+    runs = falling_history(edit rng, count)
+    whole = PlainStretch { first: 0, size: count, runs }
+    shown = whole.reported()
+    expected: List<PlainStretch> = if shown.size == count { [whole] } else { whole.cut_up() }
+
+    division = Division(runs, count)
+    expect division.stretches.map(one => (one.span.first, one.span.size(), one.has_suspects))
+      == expected.map(one => (one.first, Int(one.size), one.has_suspects()))
+    expect division.stretches[division.reported].span.first == shown.first
+    expect division.finding == Finding(shown.runs, shown.size)
+    most_stretches = max(most_stretches, expected.size)
+  }
+
+  expect most_stretches >= 6
+}
+
+test "a build that wasn't driven doesn't make a stretch worth reporting" {
+  runs = [
+    run(0, :epoxy_full, 100, 100),
+    run(1, :epoxy_full, 100, 100),
+    run(2, :epoxy_full, 100, 2),
+    run(2, :steel_full, 100, 2),
+    run(3, :epoxy_full, 0, 0),
+  ]
+
+  division = Division(runs, 4)
+  expect division.stretches.map(one => one.span.first) == [0, 2] and division.reported == 0
+}
+
+test "cutting blames nobody if no condition's rate ever goes up" (
+  samples: List<Sample>,
+  drops: [u8; build_count],
+) {
+  runs = samples.map(sample => {
+    hours = Int(sample.tenths_of_hours)
+    per_hour = [1, 7, 50][Int(sample.place)] * drops[sample.build..].sum(drop => Int(drop))
+    run(sample.build, sample.place, Hours(hours), hours * per_hour)
+  })
+
+  expect Division(runs, build_count).stretches.all(one => not one.has_suspects)
+}
+
+test "with no change, under 5% of histories are cut, and under 5% blame a build" {
+  var rng = random.new(2), cut = 0, blamed = 0
+  for _ in 0..400 {
+    division = Division(history(edit rng, 12, 0, 1.0), 12)
+    if division.stretches.size > 1 { cut += 1 }
+    if division.finding.suspects is not none { blamed += 1 }
+  }
+
+  expect cut < 20 and blamed < 20
+}
+
+test "with just a fourfold fall, under 5% of histories blame a build" {
+  var rng = random.new(3), blamed = 0
+  for _ in 0..400 {
+    mended = rng.between(1, 11)
+    if Division(history(edit rng, 12, mended, 0.25), 12).finding.suspects is not none {
+      blamed += 1
+    }
+  }
+
+  expect blamed < 20
+}
