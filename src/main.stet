@@ -5,9 +5,9 @@ import cli
 import io
 import system
 import ./advice
-import ./findings { Finding }
 import ./history { History }
 import ./report
+import ./stretches { Division }
 import ./trials
 
 // Finds the firmware build in which a fault became more common.
@@ -31,8 +31,8 @@ fn run(options: Options) {
   input = read_input(options.file)
   rows = trials.read(trials.decode(input)) catch e { fail Failure.bad_trials(e.message()) }
   past = History(rows, options.trial_words) catch e { fail Failure.bad_trials(e.message) }
-  finding = Finding(past.runs, past.builds.size)
-  text = report.write(past.builds, finding, advice.next_trial(finding))
+  division = Division(past.runs, past.builds.size)
+  text = report.write(past.builds, division, advice.next_trial(division.finding))
   io.with_stdout(add => add(text)) catch e {
     fail Failure.write_failed("the output is incomplete: {e.text()}")
   }

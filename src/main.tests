@@ -214,6 +214,19 @@ test "the newest stretch with suspects is reported" with scenarios {
   })
 }
 
+test "every cut is listed, and every other stretch" with scenarios {
+  with_tool(() => {
+    rows = rows_with([8000, 2000, 500, 500, 0]) + "1.1,steel,full,1000.25,7\n"
+    expect output_for(rows).lines()[2..7] == [
+      "Cut before 1.2, 1.3 and 1.5, where the fault became less common",
+      "Set aside: 1.1 (1100.25 h, 8,007 faults)",
+      "Set aside: 1.2 (100 h, 2,000 faults)",
+      "Set aside: 1.5 (100 h, 0 faults)",
+      "",
+    ]
+  })
+}
+
 test "if no stretch has two driven builds, the whole file is reported" with scenarios {
   with_tool(() => {
     expect output_for(rows_with([100, 2])) == """

@@ -4,12 +4,17 @@ import ./accounts { Account, LeftOut, Sides }
 import ./advice { NextTrial }
 import ./findings { Build, Finding, confidence_percent }
 import ./spans { Span }
+import ./stretches { Division, Stretch }
 import ./tally { Hours, Tally }
 import ./trials { Condition }
 
 fn hours_text(hours: Hours) -> Text { hours.text().without_trailing_zeros() }
 
 fn cells(counts: Tally) -> List<Text> { [hours_text(counts.hours), "{counts.faults}"] }
+
+fn tally_text(counts: Tally) -> Text {
+  "{hours_text(counts.hours)} h, {counts.faults.with_noun("fault", "faults")}"
+}
 
 fn condition_text(condition: Condition) -> Text {
   "floor {condition.floor} with payload {condition.payload}"
@@ -97,7 +102,7 @@ fn sides_row(floor: Str, payload: Str, sides: Sides) -> List<Text> {
 
 fn left_out_text(line: LeftOut) -> Text {
   "Left out: {condition_text(line.condition)}, driven only {line.side.name} the split "
-    + "({hours_text(line.total.hours)} h, {line.total.faults.with_noun("fault", "faults")})\n"
+    + "({tally_text(line.total)})\n"
 }
 
 fn split_table(label: Str, account: Account) -> Text {
@@ -116,7 +121,34 @@ fn split_table(label: Str, account: Account) -> Text {
   "The split just before {label} scores highest:\n{grid}{left_out}"
 }
 
-pub fn write(labels: [Text], finding: Finding, next: NextTrial) -> Text {
+fn set_aside_text(all_labels: [Text], stretch: Stretch) -> Text {
+  oldest = all_labels[stretch.span.first]
+  builds = if stretch.span.size() == 1 {
+    oldest
+  } else {
+    "{oldest} to {all_labels[stretch.span.last]}"
+  }
+
+  remark = if stretch.has_suspects { ", which has suspects too" } else { "" }
+  "Set aside: {builds} ({tally_text(stretch.total)}){remark}\n"
+}
+
+fn cuts_text(all_labels: [Text], division: Division) -> Text {
+  cuts = division.stretches[1..].map(stretch => all_labels[stretch.span.first])
+  if cuts.is_empty() { return "" }
+
+  var text = "Cut before {list_text(cuts)}, where the fault became less common\n"
+  for at, stretch in division.stretches {
+    if at != division.reported { text.add(set_aside_text(all_labels, stretch)) }
+  }
+
+  text
+}
+
+pub fn write(all_labels: [Text], division: Division, next: NextTrial) -> Text {
+  span = division.stretches[division.reported].span
+  labels = all_labels[span.first..span.last + 1]
+  finding = division.finding
   split = if finding.likeliest() is some(build) {
     split_table(labels[build], Account(finding.series, build))
   } else {
@@ -124,5 +156,5 @@ pub fn write(labels: [Text], finding: Finding, next: NextTrial) -> Text {
   }
 
   summary = "{verdict(labels, finding)}Next trial: {next_trial_text(labels, next)}\n"
-  "{summary}\n{build_table(labels, finding)}\n{split}"
+  "{summary}{cuts_text(all_labels, division)}\n{build_table(labels, finding)}\n{split}"
 }

@@ -4,13 +4,14 @@ set -eu
 
 # Writes trials of $1 builds on $2 floors, in a scrambled order. The floors differ fivefold, and
 # faults are four times as common from build $3 on. Every other build is a release candidate.
+# If there's a $4, faults are twenty times as common before that build.
 trials() {
-  awk -v builds="$1" -v floors="$2" -v culprit="$3" 'BEGIN {
+  awk -v builds="$1" -v floors="$2" -v culprit="$3" -v mended="${4:-0}" 'BEGIN {
     print "build,floor,payload,hours,faults"
     for (row = 0; row < 1000000; row++) {
       build = (row * 7919) % builds
       floor = (int(row / builds) + build * 31) % floors
-      faults = (1 + floor % 5) * (build >= culprit ? 4 : 1)
+      faults = (1 + floor % 5) * (build >= culprit ? 4 : build < mended ? 20 : 1)
       printf "1.%d%s,f%d,full,10.1,%d\n", build / 2, build % 2 ? "" : "-rc1", floor, faults
     }
   }'
@@ -27,3 +28,8 @@ expect_line '^Total .* 10100000 '
 trials 20 50000 7 | "$PROGRAM" > out
 expect_line '^Suspect: 1.3 ('
 expect_line '^Total .* 10100000 '
+
+trials 100000 10 61234 30000 | "$PROGRAM" > out
+expect_line '^Suspect: 1.30617-rc1 ('
+expect_line '^Set aside: 1.0-rc1 to 1.14999 (3030000 h, 18,000,000 faults)$'
+expect_line '^Total .* 7070000 '
