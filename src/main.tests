@@ -109,6 +109,34 @@ test "--trial-suffix adds a word" with scenarios {
   })
 }
 
+test "a prerelease is blamed, and not the release that follows it" with scenarios {
+  with_tool(() => {
+    rows = """
+      2.4,epoxy,full,100,40
+      2.4-prerelease,epoxy,full,100,41
+      2.3,epoxy,full,100,2
+      2.3-Testing2,epoxy,full,100,3
+      """
+    expect output_for(rows) == """
+      Suspect: 2.4-prerelease (99.9% chance)
+      Next trial: drive 2.3 and 2.4-prerelease for 24 hours each on floor epoxy with payload full, to confirm
+
+      Build           Hours  Faults  Score  Chance
+      2.3-Testing2      100       3      -       -
+      2.3               100       2    5.8   <0.1%
+      2.4-prerelease    100      41   16.7   99.9%  suspect
+      2.4               100      40    3.2   <0.1%
+
+      The split just before 2.4-prerelease scores highest:
+                      Before          After           Used
+      Floor  Payload   hours  faults  hours  faults  hours  faults
+      epoxy  full        200       5    200      81    400      86
+      Total              200       5    200      81    400      86
+
+      """
+  })
+}
+
 test "a fall doesn't hide a later rise" with scenarios {
   with_tool(() => {
     expect output_for(rows_with([100, 100, 2, 2, 40, 40])) == """
