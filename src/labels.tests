@@ -55,7 +55,8 @@ test "a word that goes on in another alphabet isn't a trial word" {
 
 // These are spelled out again so that a change to the program's list is noticed.
 const documented_words: List<Text> = [
-  "alpha", "beta", "dev", "nightly", "pre", "preview", "rc", "snapshot", "test", "trial",
+  "alpha", "beta", "dev", "nightly", "pre", "prerelease", "preview", "rc", "snapshot", "test",
+  "testing", "trial",
 ]
 
 test "the trial words are those in README.md" { expect usual_trial_words == documented_words }
@@ -157,7 +158,7 @@ test "labels with no trial word keep strverscmp's order" (
 
 // This runs past 9, where the order of digits and the order of numbers part.
 type Number = Int where 8 <= it <= 11
-type WordAt = Int where 0 <= it < 10
+type WordAt = Int where 0 <= it < documented_words.size
 
 data Version { major: Number, minor: Number, trial: (WordAt, Number)? }
 
