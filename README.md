@@ -33,7 +33,7 @@ That prints:
 ## The input
 The input is CSV, from a file or from standard input. It needs the columns `build`, `floor`, `payload`, `hours` and `faults`, and any others are ignored. Rows can come in any order. To list a build that nobody has driven, give it a row with 0 hours and 0 faults.
 
-Builds go in the order of glibc's `strverscmp`, except that a trial build such as `2.4-rc1` comes before `2.4`. The trial words are alpha, beta, dev, nightly, pre, preview, rc, snapshot, test and trial. This adds one, for labels such as `2.4-field3`:
+Builds go in the order of glibc's `strverscmp`, except that a trial build such as `2.4-rc1` comes before `2.4`. The trial words are alpha, beta, dev, nightly, pre, prerelease, preview, rc, snapshot, test, testing and trial. This adds one, for labels such as `2.4-field3`:
 
     tmp/main --trial-suffix field examples/trials.csv
 

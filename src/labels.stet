@@ -7,7 +7,8 @@ import unicode
 import ./versions { Versions }
 
 const usual_trial_words: List<Text> = [
-  "alpha", "beta", "dev", "nightly", "pre", "preview", "rc", "snapshot", "test", "trial",
+  "alpha", "beta", "dev", "nightly", "pre", "prerelease", "preview", "rc", "snapshot", "test",
+  "testing", "trial",
 ]
 
 const letters = ascii_set_where(byte => byte.is_letter())
