@@ -19,14 +19,86 @@ pub data Division {
 data Piece { span: Span, runs: List<Run> }
 
 fn Piece.new(runs: [Run], span: Span) -> Piece {
+  claim result.span == span and result.runs == runs_in(runs, span)
+
   Piece { span, runs: runs.filter(run => span.first <= run.build <= span.last) }
 }
 
+spec fn has_own_driving(finding: Finding, span: Span, runs: [Run]) -> Bool {
+  finding.builds.size == span.last - span.first + 1 and every at, build in finding.builds {
+    series.is_total(build.driving, runs.filter(run => run.build == span.first + at))
+  }
+}
+
+proof fn renumbering_keeps_totals(
+  runs: [Run],
+  renumbered: [Run],
+  first: Int,
+  build: Int,
+  total: Tally,
+) {
+  require renumbered.size == runs.size
+  require every at, run in runs {
+    run.build == first + renumbered[at].build and run.tally == renumbered[at].tally
+  }
+
+  claim series.is_total(total, renumbered.filter(run => run.build == build))
+    == series.is_total(total, runs.filter(run => run.build == first + build))
+
+  filter_sum(renumbered, run => run.build == build, run => run.tally.hours.units)
+  filter_sum(renumbered, run => run.build == build, run => run.tally.faults)
+  filter_sum(runs, run => run.build == first + build, run => run.tally.hours.units)
+  filter_sum(runs, run => run.build == first + build, run => run.tally.faults)
+}
+
 fn Piece.finding(self) -> Finding {
-  Finding(@runs.map(run => Run { ..run, build: run.build - @span.first }), @span.size())
+  claim has_own_driving(result, @span, @runs)
+  claim series.hold_all_of(result.series, @runs)
+
+  renumbered = @runs.map(run => Run { ..run, build: run.build - @span.first })
+  finding = Finding(renumbered, @span.size())
+  prove every at, build in finding.builds {
+    series.is_total(build.driving, @runs.filter(run => run.build == @span.first + at))
+  } by {
+    renumbering_keeps_totals(@runs, renumbered, @span.first, at, build.driving)
+  }
+
+  finding
+}
+
+spec fn runs_in(runs: [Run], span: Span) -> List<Run> {
+  runs.filter(run => span.first <= run.build <= span.last)
+}
+
+spec fn drives_two_builds(runs: [Run]) -> Bool {
+  any one in runs {
+    one.tally.hours > 0 and runs.any(run => run.tally.hours > 0 and run.build != one.build)
+  }
+}
+
+spec fn sums_up(stretch: Stretch, own_runs: [Run]) -> Bool {
+  series.is_total(stretch.total, own_runs) and stretch.has_two_driven == drives_two_builds(own_runs)
+}
+
+spec fn hold_all_of(stretches: [Stretch], runs: [Run]) -> Bool {
+  stretches.sum(stretch => stretch.total.hours.units) == runs.sum(run => run.tally.hours.units)
+    and stretches.sum(stretch => stretch.total.faults) == runs.sum(run => run.tally.faults)
+}
+
+// The stretches hold each of the first `build_count` builds once, in order.
+spec fn cover(stretches: [Stretch], build_count: Int) -> Bool {
+  if stretches.is_empty() { return build_count == 0 }
+  stretches[0].span.first == 0
+    and stretches[stretches.size - 1].span.last == build_count - 1
+    and stretches.all(stretch => stretch.span.first <= stretch.span.last)
+    and every at in 1..stretches.size {
+      stretches[at].span.first == stretches[at - 1].span.last + 1
+    }
 }
 
 fn Stretch.new(span: Span, runs: [Run], has_suspects: Bool) -> Stretch {
+  claim result.span == span and result.has_suspects == has_suspects and sums_up(result, runs)
+
   has_two_driven = runs.first_where(run => run.tally.is_driven()) is some(one)
     and runs.any(run => run.tally.is_driven() and run.build != one.build)
   Stretch { span, total: series.total_of(runs), has_suspects, has_two_driven }
@@ -41,18 +113,77 @@ fn find_cut(finding: Finding) -> Size? {
 // Returns the two sides of a cut, with the older one last, where a stack gives it up first.
 fn cut_in_two(runs: [Run], span: Span, cut: Size) -> List<Piece> {
   require span.first < cut <= span.last
+  claim result.size == 2
+  claim result[0].span == Span { ..span, first: cut }
+    and result[1].span == Span { ..span, last: cut - 1 }
+  claim every piece in result { piece.runs == runs_in(runs, piece.span) }
 
   [Piece(runs, Span { ..span, first: cut }), Piece(runs, Span { ..span, last: cut - 1 })]
+}
+
+proof fn inner_runs_are_kept(runs: [Run], outer: Span, inner: Span) {
+  require outer.first <= inner.first and inner.last <= outer.last
+  claim runs_in(runs_in(runs, outer), inner) == runs_in(runs, inner)
+}
+
+proof fn span_adds_its_runs(runs: [Run], span: Span, amount: fn(Run) -> Int) {
+  require span.first <= span.last
+  claim runs.filter(run => run.build < span.last + 1).sum(amount)
+    == runs.filter(run => run.build < span.first).sum(amount) + runs_in(runs, span).sum(amount)
+}
+
+proof fn totals_add_up(runs: [Run], stretches: [Stretch], build_count: Int) {
+  require cover(stretches, build_count)
+  require every stretch in stretches { series.is_total(stretch.total, runs_in(runs, stretch.span)) }
+  claim hold_all_of(stretches, runs.filter(run => run.build < build_count))
+
+  if stretches.last() is some(newest) {
+    totals_add_up(runs, stretches[..stretches.size - 1], newest.span.first)
+    span_adds_its_runs(runs, newest.span, run => run.tally.hours.units)
+    span_adds_its_runs(runs, newest.span, run => run.tally.faults)
+  }
 }
 
 // Makes `first_cut`, and goes on until every stretch stays whole. It doesn't recurse, since the
 // file decides how deep the cuts go.
 fn cut_up(runs: [Run], all_builds: Span, first_cut: Size) -> List<Stretch> {
+  require all_builds.first == 0
+  claim result.size >= 2 and cover(result, all_builds.last + 1)
+  claim every stretch in result {
+    stretch.has_suspects
+      == (stretch.span.size() > 1 and Piece(runs, stretch.span).finding().suspects is not none)
+  }
+
+  claim every stretch in result { sums_up(stretch, runs_in(runs, stretch.span)) }
+
   var done = List<Stretch>(), pending = cut_in_two(runs, all_builds, first_cut)
   while pending.pop() is some(piece) {
+    invariant cover(
+      done,
+      if pending.is_empty() { all_builds.last + 1 } else { pending[pending.size - 1].span.first },
+    )
+    invariant every at, each in pending {
+      each.span.first <= each.span.last
+        and each.span.last == if at == 0 { all_builds.last } else { pending[at - 1].span.first - 1 }
+    }
+
+    invariant done.size + pending.size >= 2
+    invariant every stretch in done {
+      stretch.has_suspects
+        == (stretch.span.size() > 1 and Piece(runs, stretch.span).finding().suspects is not none)
+    }
+
+    invariant every each in pending { each.runs == runs_in(runs, each.span) }
+    invariant every stretch in done { sums_up(stretch, runs_in(runs, stretch.span)) }
+
     finding: Finding? = if piece.span.size() > 1 { piece.finding() } else { none }
     if finding is some(own) and find_cut(own) is some(cut) {
-      pending.append(cut_in_two(piece.runs, piece.span, piece.span.first + cut))
+      sides = cut_in_two(piece.runs, piece.span, piece.span.first + cut)
+      prove every side in sides { side.runs == runs_in(runs, side.span) } by {
+        inner_runs_are_kept(runs, piece.span, side.span)
+      }
+
+      pending.append(sides)
     } else {
       done.push(Stretch(piece.span, piece.runs, finding?.suspects is not none))
     }
@@ -67,12 +198,42 @@ fn choose(stretches: [Stretch]) -> Size? {
 }
 
 pub fn Division.new(runs: [Run], build_count: Size) -> Division {
-  require build_count >= 2
+  require build_count >= 2 and runs.all(run => run.build < build_count)
+
+  spec shown = result.stretches[result.reported]
+  claim result.reported < result.stretches.size
+
+  // **Everything is counted once.** Each build is in one stretch, whose total is that of its runs.
+  claim cover(result.stretches, build_count)
+  claim hold_all_of(result.stretches, runs)
+  claim every stretch in result.stretches { sums_up(stretch, runs_in(runs, stretch.span)) }
+
+  // **A file that names suspects isn't cut,** and one that isn't cut is weighed whole.
+  claim if Finding(runs, build_count).suspects is not none { result.stretches.size == 1 }
+  claim if result.stretches.size == 1 { identical(result.finding, Finding(runs, build_count)) }
+
+  // The finding has the reported stretch's builds, each with its own hours and faults.
+  claim series.hold_all_of(result.finding.series, runs_in(runs, shown.span))
+  claim has_own_driving(result.finding, shown.span, runs_in(runs, shown.span))
+
+  // Suspects are only ever set aside for newer ones.
+  claim shown.has_suspects == (result.finding.suspects is not none)
+  claim every at, stretch in result.stretches {
+    if stretch.has_suspects { shown.has_suspects and at <= result.reported }
+  }
+
+  claim if result.stretches.size > 1 and not shown.has_suspects {
+    shown.has_two_driven
+      and not result.stretches[result.reported + 1..].any(stretch => stretch.has_two_driven)
+  }
 
   all_builds = Span { first: 0, last: build_count - 1 }
+  prove runs_in(runs, all_builds) == runs
   uncut = Finding(runs, build_count)
   if find_cut(uncut) is some(cut) {
     stretches = cut_up(runs, all_builds, cut)
+    proof totals_add_up(runs, stretches, build_count)
+    proof filter_all(runs, run => run.build < build_count)
     if choose(stretches) is some(reported) {
       finding = Piece(runs, stretches[reported].span).finding()
       return Division { stretches, reported, finding }
