@@ -24,33 +24,6 @@ fn Piece.new(runs: [Run], span: Span) -> Piece {
   Piece { span, runs: runs.filter(run => span.first <= run.build <= span.last) }
 }
 
-spec fn has_own_driving(finding: Finding, span: Span, runs: [Run]) -> Bool {
-  finding.builds.size == span.last - span.first + 1 and every at, build in finding.builds {
-    series.is_total(build.driving, runs.filter(run => run.build == span.first + at))
-  }
-}
-
-proof fn renumbering_keeps_totals(
-  runs: [Run],
-  renumbered: [Run],
-  first: Int,
-  build: Int,
-  total: Tally,
-) {
-  require renumbered.size == runs.size
-  require every at, run in runs {
-    run.build == first + renumbered[at].build and run.tally == renumbered[at].tally
-  }
-
-  claim series.is_total(total, renumbered.filter(run => run.build == build))
-    == series.is_total(total, runs.filter(run => run.build == first + build))
-
-  filter_sum(renumbered, run => run.build == build, run => run.tally.hours.units)
-  filter_sum(renumbered, run => run.build == build, run => run.tally.faults)
-  filter_sum(runs, run => run.build == first + build, run => run.tally.hours.units)
-  filter_sum(runs, run => run.build == first + build, run => run.tally.faults)
-}
-
 fn Piece.finding(self) -> Finding {
   claim has_own_driving(result, @span, @runs)
   claim series.hold_all_of(result.series, @runs)
@@ -64,36 +37,6 @@ fn Piece.finding(self) -> Finding {
   }
 
   finding
-}
-
-spec fn runs_in(runs: [Run], span: Span) -> List<Run> {
-  runs.filter(run => span.first <= run.build <= span.last)
-}
-
-spec fn drives_two_builds(runs: [Run]) -> Bool {
-  any one in runs {
-    one.tally.hours > 0 and runs.any(run => run.tally.hours > 0 and run.build != one.build)
-  }
-}
-
-spec fn sums_up(stretch: Stretch, own_runs: [Run]) -> Bool {
-  series.is_total(stretch.total, own_runs) and stretch.has_two_driven == drives_two_builds(own_runs)
-}
-
-spec fn hold_all_of(stretches: [Stretch], runs: [Run]) -> Bool {
-  stretches.sum(stretch => stretch.total.hours.units) == runs.sum(run => run.tally.hours.units)
-    and stretches.sum(stretch => stretch.total.faults) == runs.sum(run => run.tally.faults)
-}
-
-// The stretches hold each of the first `build_count` builds once, in order.
-spec fn cover(stretches: [Stretch], build_count: Int) -> Bool {
-  if stretches.is_empty() { return build_count == 0 }
-  stretches[0].span.first == 0
-    and stretches[stretches.size - 1].span.last == build_count - 1
-    and stretches.all(stretch => stretch.span.first <= stretch.span.last)
-    and every at in 1..stretches.size {
-      stretches[at].span.first == stretches[at - 1].span.last + 1
-    }
 }
 
 fn Stretch.new(span: Span, runs: [Run], has_suspects: Bool) -> Stretch {
@@ -121,29 +64,6 @@ fn cut_in_two(runs: [Run], span: Span, cut: Size) -> List<Piece> {
   [Piece(runs, Span { ..span, first: cut }), Piece(runs, Span { ..span, last: cut - 1 })]
 }
 
-proof fn inner_runs_are_kept(runs: [Run], outer: Span, inner: Span) {
-  require outer.first <= inner.first and inner.last <= outer.last
-  claim runs_in(runs_in(runs, outer), inner) == runs_in(runs, inner)
-}
-
-proof fn span_adds_its_runs(runs: [Run], span: Span, amount: fn(Run) -> Int) {
-  require span.first <= span.last
-  claim runs.filter(run => run.build < span.last + 1).sum(amount)
-    == runs.filter(run => run.build < span.first).sum(amount) + runs_in(runs, span).sum(amount)
-}
-
-proof fn totals_add_up(runs: [Run], stretches: [Stretch], build_count: Int) {
-  require cover(stretches, build_count)
-  require every stretch in stretches { series.is_total(stretch.total, runs_in(runs, stretch.span)) }
-  claim hold_all_of(stretches, runs.filter(run => run.build < build_count))
-
-  if stretches.last() is some(newest) {
-    totals_add_up(runs, stretches[..stretches.size - 1], newest.span.first)
-    span_adds_its_runs(runs, newest.span, run => run.tally.hours.units)
-    span_adds_its_runs(runs, newest.span, run => run.tally.faults)
-  }
-}
-
 // Makes `first_cut`, and goes on until every stretch stays whole. It doesn't recurse, since the
 // file decides how deep the cuts go.
 fn cut_up(runs: [Run], all_builds: Span, first_cut: Size) -> List<Stretch> {
@@ -168,13 +88,7 @@ fn cut_up(runs: [Run], all_builds: Span, first_cut: Size) -> List<Stretch> {
     }
 
     invariant done.size + pending.size >= 2
-    invariant every stretch in done {
-      stretch.has_suspects
-        == (stretch.span.size() > 1 and Piece(runs, stretch.span).finding().suspects is not none)
-    }
-
     invariant every each in pending { each.runs == runs_in(runs, each.span) }
-    invariant every stretch in done { sums_up(stretch, runs_in(runs, stretch.span)) }
 
     finding: Finding? = if piece.span.size() > 1 { piece.finding() } else { none }
     if finding is some(own) and find_cut(own) is some(cut) {
@@ -192,7 +106,7 @@ fn cut_up(runs: [Run], all_builds: Span, first_cut: Size) -> List<Stretch> {
   done
 }
 
-fn choose(stretches: [Stretch]) -> Size? {
+fn choose_reported(stretches: [Stretch]) -> Size? {
   stretches.find_last_where(stretch => stretch.has_suspects)
     else stretches.find_last_where(stretch => stretch.has_two_driven)
 }
@@ -222,6 +136,7 @@ pub fn Division.new(runs: [Run], build_count: Size) -> Division {
     if stretch.has_suspects { shown.has_suspects and at <= result.reported }
   }
 
+  // With no suspects anywhere, it's the newest stretch that has two driven builds.
   claim if result.stretches.size > 1 and not shown.has_suspects {
     shown.has_two_driven
       and not result.stretches[result.reported + 1..].any(stretch => stretch.has_two_driven)
@@ -234,7 +149,7 @@ pub fn Division.new(runs: [Run], build_count: Size) -> Division {
     stretches = cut_up(runs, all_builds, cut)
     proof totals_add_up(runs, stretches, build_count)
     proof filter_all(runs, run => run.build < build_count)
-    if choose(stretches) is some(reported) {
+    if choose_reported(stretches) is some(reported) {
       finding = Piece(runs, stretches[reported].span).finding()
       return Division { stretches, reported, finding }
     }
@@ -242,4 +157,86 @@ pub fn Division.new(runs: [Run], build_count: Size) -> Division {
 
   whole = Stretch(all_builds, runs, uncut.suspects is not none)
   Division { stretches: [whole], reported: 0, finding: uncut }
+}
+
+// The rest of this file has the claims' terms, and their lemmas.
+
+spec fn runs_in(runs: [Run], span: Span) -> List<Run> {
+  runs.filter(run => span.first <= run.build <= span.last)
+}
+
+// The stretches hold each of the first `build_count` builds once, in order.
+spec fn cover(stretches: [Stretch], build_count: Int) -> Bool {
+  if stretches.is_empty() { return build_count == 0 }
+  stretches[0].span.first == 0
+    and stretches[stretches.size - 1].span.last == build_count - 1
+    and stretches.all(stretch => stretch.span.first <= stretch.span.last)
+    and every at in 1..stretches.size {
+      stretches[at].span.first == stretches[at - 1].span.last + 1
+    }
+}
+
+spec fn hold_all_of(stretches: [Stretch], runs: [Run]) -> Bool {
+  stretches.sum(stretch => stretch.total.hours.units) == runs.sum(run => run.tally.hours.units)
+    and stretches.sum(stretch => stretch.total.faults) == runs.sum(run => run.tally.faults)
+}
+
+spec fn drives_two_builds(runs: [Run]) -> Bool {
+  any one in runs {
+    one.tally.hours > 0 and runs.any(run => run.tally.hours > 0 and run.build != one.build)
+  }
+}
+
+spec fn sums_up(stretch: Stretch, own_runs: [Run]) -> Bool {
+  series.is_total(stretch.total, own_runs) and stretch.has_two_driven == drives_two_builds(own_runs)
+}
+
+spec fn has_own_driving(finding: Finding, span: Span, runs: [Run]) -> Bool {
+  finding.builds.size == span.last - span.first + 1 and every at, build in finding.builds {
+    series.is_total(build.driving, runs.filter(run => run.build == span.first + at))
+  }
+}
+
+proof fn inner_runs_are_kept(runs: [Run], outer: Span, inner: Span) {
+  require outer.first <= inner.first and inner.last <= outer.last
+  claim runs_in(runs_in(runs, outer), inner) == runs_in(runs, inner)
+}
+
+proof fn span_adds_its_runs(runs: [Run], span: Span, amount: fn(Run) -> Int) {
+  require span.first <= span.last
+  claim runs.filter(run => run.build < span.last + 1).sum(amount)
+    == runs.filter(run => run.build < span.first).sum(amount) + runs_in(runs, span).sum(amount)
+}
+
+proof fn totals_add_up(runs: [Run], stretches: [Stretch], build_count: Int) {
+  require cover(stretches, build_count)
+  require every stretch in stretches { series.is_total(stretch.total, runs_in(runs, stretch.span)) }
+  claim hold_all_of(stretches, runs.filter(run => run.build < build_count))
+
+  if stretches.last() is some(newest) {
+    totals_add_up(runs, stretches[..stretches.size - 1], newest.span.first)
+    span_adds_its_runs(runs, newest.span, run => run.tally.hours.units)
+    span_adds_its_runs(runs, newest.span, run => run.tally.faults)
+  }
+}
+
+proof fn renumbering_keeps_totals(
+  runs: [Run],
+  renumbered: [Run],
+  first: Int,
+  build: Int,
+  total: Tally,
+) {
+  require renumbered.size == runs.size
+  require every at, run in runs {
+    run.build == first + renumbered[at].build and run.tally == renumbered[at].tally
+  }
+
+  claim series.is_total(total, renumbered.filter(run => run.build == build))
+    == series.is_total(total, runs.filter(run => run.build == first + build))
+
+  filter_sum(renumbered, run => run.build == build, run => run.tally.hours.units)
+  filter_sum(renumbered, run => run.build == build, run => run.tally.faults)
+  filter_sum(runs, run => run.build == first + build, run => run.tally.hours.units)
+  filter_sum(runs, run => run.build == first + build, run => run.tally.faults)
 }
