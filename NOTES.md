@@ -1,14 +1,7 @@
 # Notes
 
 ## Open questions
-- **Which suffixes mark a trial build?** SPEC.md doesn't list them. We take alpha, beta, dev, nightly, pre, preview, rc, snapshot, test and trial, and the user can add more. Any other suffix stays after its release with no warning, which suits `-hotfix1` but not `-prerelease`, `-testing` or `2.4b1`. The list could be longer, or the report could name the suffixes that it doesn't know.
-- **Do trial words have an order?** Trial builds of one release keep strverscmp's, so `dev` and `pre-alpha` come after `beta`, and `snapshot` after `rc`. They could be ranked by stage.
-- **Is `2.4` the release of `2.4.0-rc1`?** We go by spelling, as strverscmp does, so that candidate comes after `2.4`. Likewise `V2.5` comes before `v2.4`, and `fw-2.4.1.bin` before `fw-2.4.bin`. Labels could be normalized first, or mixed styles refused.
-- **Is a trial word in the middle of a label a suffix?** `amr2-dev-1.2` is read as a trial of `amr2`, so it comes before `amr2-1.0`. An option could name the product.
-- **How much evidence supports a span?** We ask for a 95% chance, starting from even odds that the fault rose at all. Rises under about 5% aren't looked for.
-- **What if the rate changed more than once?** We look for one lasting rise, and such a history has to be cut into shorter ones. The report doesn't say when. Builds with 100, 100, 2, 2, 40 and 40 faults in equal hours get "No suspects yet", with a 1.5% chance of a rise. It could warn that one rise fits badly, or look for several changes.
-- **Do faults come in bursts?** We take them to be independent. If they come five at a time, about 28% of simulated histories with no rise have suspects. Allowing for bursts would take more driving to name any.
-- **What do faults with no driving time mean?** They have no rate, and dropping them would flatter the build, so the file is refused.
+None.
 
 ## Rules that must always hold
 1. Builds are never compared across different floors or payloads.
@@ -17,19 +10,27 @@
 4. A trial build comes before its final release, and build 10 comes after build 9.
 5. The span of suspects is the narrowest that the evidence supports, and nobody is blamed without that evidence.
 6. No row is dropped or rounded in silence. A row that can't be used stops the run, and is named.
+7. A file that names suspects without being cut gets just that report.
+8. Every hour and fault of the file is counted once: in the stretch that's reported, or in one that's set aside.
+9. A change of floor or payload, or a build that wasn't driven, is never taken for a fall.
 
 ## Other rules
 - Builds, floors and payloads are matched by their exact spelling, after spaces at either end are trimmed. So `300kg` and `300 kg` are never compared, and an invisible character, such as a zero-width space, makes another name.
 - Column names and trial words can be in either case. Each of the five columns has to be there once, but others can share a name.
 - A trial word counts if it's a whole word that follows a digit or a separator, which is a space or any punctuation or symbol but `+`. Separators beside a trial word, or at the end of a trial build's label, don't affect the order.
 - A trial word before a label's first digit is part of the product's name, as in `amr-test-2.4`, unless what's before it is a build in the file. So `orion-rc1` is a trial of `orion` if `orion` has a row.
+- After the first digit, a trial word counts even in the middle of a label. So `amr2-dev-1.2` is a trial of `amr2`, and comes before `amr2-1.0`.
+- A suffix that isn't a trial word stays after its release, with no warning. So `2.4b1` needs `--trial-suffix b`.
+- Trial words have no ranking by stage. Trial builds of one release keep strverscmp's order, so `dev` and `pre-alpha` come after `beta`.
+- Labels go by their spelling. `2.4` isn't the release of `2.4.0-rc1`, which comes after it, and `V2.5` comes before `v2.4`.
 - A second trial word makes a trial of a trial build, so `2.4-rc1-test` comes before `2.4-rc1`.
 - Two spellings of one trial build, such as `2.4-rc1` and `2.4RC1`, are separate builds, in strverscmp's order.
 - As in strverscmp, a number with a leading zero is read as a fraction, so `1.010` comes before `1.09`.
 - Hours have at most six decimal places. A file's hours can total about 9 trillion, and its faults about 9 quintillion.
 - Rows that repeat are separate trials, and are added up.
 - A blank name, or one with a control character, is refused. A row with no hours can leave its floor and payload blank.
-- A file is refused if it has fewer than two builds, or no driving time at all.
+- A file is refused if it has fewer than two builds, or no driving time at all, or if a row has faults but no driving time.
+- Builds are ordered once, for the whole file. The rules below apply to each stretch by itself, with its own oldest and newest builds.
 - The oldest build is never a suspect, since there's nothing before it to compare with.
 - A build has "no evidence" if each condition that it was driven under has no other build or no fault. Like one that wasn't driven, it's a suspect just when the next build is, unless it's the oldest or the newest.
 - Of two spans that are equally narrow, the likelier is printed, and then the older.

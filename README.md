@@ -46,7 +46,32 @@ It exits with 0 if it prints a report, with or without suspects, 1 if the trials
 - **Suspects** are the narrowest span with a chance of 95% or more. "No suspects yet" doesn't mean that the builds are free of faults.
 - **The last table** shows where each hour and fault went at the split with the highest score.
 
-The chances assume one lasting rise, whose size may differ between conditions, and faults that come independently at a steady rate under each condition. If the rate also fell, a real rise can be missed, so give it just the builds since the fall. If faults come in bursts, as from one bad robot, the chances are too confident. src/scores.stet has the method.
+src/scores.stet has the method.
+
+## When the fault also became less common
+A fault that was mended would hide its own return, so the builds are cut into stretches where it fell.
+
+- All of the builds start as one stretch. A stretch that by itself names suspects, or shows no fall, stays whole. Any other is cut in two at its fall, and each part is treated the same way.
+- A fall is scored as a rise would be if the stretch's builds came newest first. There is one if those chances total 95% or more. The cut goes at the split that scores highest, and the newest of a tie.
+- The report covers the newest stretch that names suspects, or else the newest with two driven builds, and is the one that those builds alone would get. If there's neither, it covers the whole file, and lists no cuts.
+
+A report on one stretch accounts for the others after "Next trial":
+
+    Cut before 1.4 and 1.6, where the fault became less common
+    Set aside: 1.1 to 1.3 (300 h, 1,600 faults), which has suspects too
+    Set aside: 1.6 (100 h, 1 fault)
+
+For the suspects of a stretch that was set aside, run it on just those builds' rows.
+
+## Limits
+The examples here are faults in 100 hours of each build.
+
+- **One rise is named in a stretch,** though its size may differ between conditions. A stretch that names suspects isn't cut, so 2, 2, 40, 40, 2, 2, 40, 40 blames the third build, and says nothing of the seventh. To look for another rise, run it on the builds from the last suspect on, or on those before the first.
+- **A short dip can be missed.** A fall is judged on all of a stretch's driving on each side. One build with 2 faults, and five on each side with 40, shows neither a fall nor a rise.
+- **The report may not cover the newest builds.** A suspect's fault may since have been mended, and the next trial stays within the reported stretch.
+- **The chances take the cuts as certain,** though they come from the same trials. Each stretch is also another chance of a false alarm.
+- **Faults are taken to be independent,** at a steady rate under each condition. If they come in bursts, as from one bad robot, the chances are too confident. With five at a time, over a quarter of simulated histories with no rise had suspects.
+- **Each cut has its parts scored again.** A million trials with 256 cuts took 33 seconds. At worst, each cut takes off only a build or two, and the time grows with the square of their number: 4,000 builds with 2,000 cuts took 11 seconds.
 
 ## What's proved
 The proofs cover every input for which the program returns an answer. That it doesn't crash is only tested.
@@ -55,6 +80,13 @@ The proofs cover every input for which the program returns an answer. That it do
 - If a file is accepted, it was read to its end, and there are as many trials as the CSV reader found rows.
 - Trials that were read are refused just when they have fewer than two builds or no driving time.
 - The builds are the trials' labels, each once. Each trial is kept, with its own build, condition, hours and faults.
+
+**The stretches.** These take the cuts as given: whether and where there's a fall is only tested.
+- Each build is in just one stretch. A stretch's hours and faults are the sums of its trials, and together the stretches have every hour and fault of the file.
+- A file that names suspects as a whole isn't cut. One that isn't cut gets the whole file's scores and suspects.
+- When one stretch of several is reported, it's the newest that names suspects, or if none does, the newest with two driven builds. It's weighed with just its own builds, each with its own hours and faults.
+
+The sums and the suspects below are those of the stretch that's reported, and "oldest" and "newest" mean within it.
 
 **The sums.** These stop at the numbers: printing them is only tested.
 - Each trial with driving time is filed under its own floor and payload, and no other. Every split is made from one such group.
@@ -75,9 +107,10 @@ The proofs cover every input for which the program returns an answer. That it do
 - Reading the cells, on generated files that have to read back exactly, and naming a row that can't be used.
 - Finding the suffixes, `strverscmp` itself and the sorted order. Generated versions have to come out in the order of their numbers and suffixes.
 - The scores and chances, which use floating point, and so also that the scoring keeps conditions apart. Both are compared with plain models. In simulated histories, under 5% blame a build when nothing changed, and after a fourfold rise, at least 95% of the spans hold the true build. A rise that's barely detectable is placed less well: about 90% of the spans held it, in a simulation run by hand.
+- The falls and the cuts, which are compared with a plain model that turns the builds around. On generated trials, a change of floor or payload, or a build that wasn't driven, is never a fall, and in short histories, a fault that's mended and then clearly comes back is found. In simulation, under 5% of histories with no change are cut, and under 5% with just a fall blame a build.
 - Which condition the next trial is under, that it's long enough, and that it adds no build without need. Following the advice in simulation finds the build of a threefold rise at least 95 times in 100.
-- The report's text, the choice of the split that's shown, and that the command passes each step's answer to the next. For generated files, the verdict and both tables are compared with the file's rows and with the scores. The line about the next trial is compared with the advice. The exit codes are tested on fixed files.
-- Size. A script checks the answers for a million trials, of 100,000 builds or 50,000 conditions. Timed by hand, the slower takes about four seconds.
+- The report's text, the choice of the split that's shown, and that the command passes each step's answer to the next. For generated files, the verdict, the cuts, what's set aside and both tables are compared with the file's rows and with the scores. The line about the next trial is compared with the advice. The exit codes are tested on fixed files.
+- Size. A script checks the answers for a million trials, of 100,000 builds or 50,000 conditions, and with a fall. Timed by hand, 100,000 builds take about six seconds if they name suspects uncut, eight if a fall has to be looked for, and twelve with one cut.
 
 ## What's checked as it runs
 - That the file's totals fit in exact numbers, as it's read.
