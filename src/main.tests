@@ -336,10 +336,22 @@ test "a fault that was mended is found in the build where it came back" (
   mended_for: Length,
   after: (Length, Level),
 ) with scenarios {
+  // The rule doesn't see these faintest dips, which the next test has.
+  if mended_for == 1 and before == after and before.0 == 5 and before.1 <= 204 { return }
+
   until_back: List<Int> = List.filled(before.0, Int(before.1)) + List.filled(mended_for, 10)
   with_tool(() => {
     verdict = first_line("", rows_with(until_back + List.filled(after.0, Int(after.1))))
     expect verdict.words().get(1) == "1.{until_back.size + 1}"
+  })
+}
+
+test "a dip that's short of 95% both as a fall and as a rise isn't cut" with scenarios {
+  steady = List.filled(5, each(200..205))
+  with_tool(() => {
+    output = output_for(rows_with(steady + [10] + steady))
+    expect output.starts_with("No suspects yet: the chance of a rise is 94.")
+    expect not output.contains("Cut before")
   })
 }
 
