@@ -1,7 +1,9 @@
 # Notes
 
 ## Open questions
-None.
+- What if every robot with driving time is bad? The file would then have no driving, so it's refused as such a file is, with exit code 1, and the message names the robots.
+- Which way does a half go in "to the nearest tenth"? It goes up, so peers' rates that give 0.25 faults print as 0.3.
+- For the caution, does "the most faults among those counted in the last table's After column" count just the faults in that column? It's taken to, so a robot's faults before the split, or under a condition that's left out, don't count.
 
 ## Rules that must always hold
 1. Builds are never compared across different floors or payloads.
@@ -10,13 +12,16 @@ None.
 4. A trial build comes before its final release, and build 10 comes after build 9.
 5. The span of suspects is the narrowest that the evidence supports, and nobody is blamed without that evidence.
 6. No row is dropped or rounded in silence. A row that can't be used stops the run, and is named.
-7. A file that names suspects without being cut gets just that report.
-8. Every hour and fault of the file is counted once: in the stretch that's reported, or in one that's set aside.
+7. A file that names suspects without being cut, once any bad robots are set aside, isn't cut.
+8. Every hour and fault of the file is counted once: under a bad robot, in the stretch that's reported, or in one that's set aside.
 9. A change of floor or payload, or a build that wasn't driven, is never taken for a fall.
+10. A robot is only ever compared with others on the same build, floor and payload.
+11. Without `--robot-column`, a column of robots is ignored like any other.
 
 ## Other rules
-- Builds, floors and payloads are matched by their exact spelling, after spaces at either end are trimmed. So `300kg` and `300 kg` are never compared, and an invisible character, such as a zero-width space, makes another name.
-- Column names and trial words can be in either case. Each of the five columns has to be there once, but others can share a name.
+- Builds, floors, payloads and robots are matched by their exact spelling, after spaces at either end are trimmed. So `300kg` and `300 kg` are never compared, and an invisible character, such as a zero-width space, makes another name.
+- Column names and trial words can be in either case. Each of the five columns has to be there once, as does the column of robots if one is named, but others can share a name.
+- The NAME of `--robot-column` is trimmed like a heading, and only its letters from a to z match in either case. Messages call the column by that name, in lower case.
 - A trial word counts if it's a whole word that follows a digit or a separator, which is a space or any punctuation or symbol but `+`. Separators beside a trial word, or at the end of a trial build's label, don't affect the order.
 - A trial word before a label's first digit is part of the product's name, as in `amr-test-2.4`, unless what's before it is a build in the file. So `orion-rc1` is a trial of `orion` if `orion` has a row.
 - After the first digit, a trial word counts even in the middle of a label. So `amr2-dev-1.2` is a trial of `amr2`, and comes before `amr2-1.0`.
@@ -28,7 +33,7 @@ None.
 - As in strverscmp, a number with a leading zero is read as a fraction, so `1.010` comes before `1.09`.
 - Hours have at most six decimal places. A file's hours can total about 9 trillion, and its faults about 9 quintillion.
 - Rows that repeat are separate trials, and are added up.
-- A blank name, or one with a control character, is refused. A row with no hours can leave its floor and payload blank.
+- A blank name, or one with a control character, is refused. A row with no hours can leave its floor, payload and robot blank.
 - A file is refused if it has fewer than two builds, or no driving time at all, or if a row has faults but no driving time.
 - Builds are ordered once, for the whole file. The rules below apply to each stretch by itself, with its own oldest and newest builds.
 - The oldest build is never a suspect, since there's nothing before it to compare with.
