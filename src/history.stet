@@ -16,6 +16,7 @@ spec fn stands_for(run: Run, row: Trial, builds: [Text]) -> Bool {
     and builds[run.build] == row.build
     and run.condition == row.condition
     and run.tally == row.tally
+    and run.robot == row.robot
 }
 
 fn distinct_labels(rows: [Trial]) -> List<Text> {
@@ -64,6 +65,7 @@ pub fn History.new(rows: [Trial], extra_trial_words: [Text]) -> History {
     build: positions.get(row.build) else panic("sorting keeps every label"),
     condition: row.condition,
     tally: row.tally,
+    robot: row.robot,
   })
 
   History { builds, runs }

@@ -1,7 +1,12 @@
 import ./samples { Sample, names, runs_of }
 
 fn rows_of(runs: [Run]) -> List<Trial> {
-  runs.map(run => Trial { build: names[run.build], condition: run.condition, tally: run.tally })
+  runs.map(run => Trial {
+    build: names[run.build],
+    condition: run.condition,
+    tally: run.tally,
+    robot: run.robot,
+  })
 }
 
 test "each row becomes a run at its label's place in the order" (samples: List<Sample>) {
@@ -24,7 +29,7 @@ test "each row becomes a run at its label's place in the order" (samples: List<S
 }
 
 test "a repeated row is kept, and so is a build that wasn't driven" {
-  driven = samples.run(4, :epoxy_full, 1.5, 2)
+  driven = Run { ..samples.run(4, :epoxy_full, 1.5, 2), robot: "R7" }
   idle = samples.run(0, :epoxy_full, 0, 0)
   runs: List<Run> = [Run { ..driven, build: 1 }, idle, Run { ..driven, build: 1 }]
   expect History(rows_of([driven, idle, driven]), []) == History { builds: ["1.9", "1.10"], runs }

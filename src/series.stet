@@ -3,7 +3,7 @@
 import ./tally { Tally }
 import ./trials { Condition }
 
-pub data Run { build: Size, condition: Condition, tally: Tally }
+pub data Run { build: Size, condition: Condition, tally: Tally, robot: Text = "" }
 
 // A series cut between two builds that were driven in it, with none driven between them. It stands
 // for a change at any build after `older`, up to and including `newer`.

@@ -6,14 +6,29 @@ import ./tally { Hours, Tally }
 // Two trials ran under like conditions only if both of these are spelled the same.
 pub data Condition { floor: Text, payload: Text }
 
-pub data Trial { build: Text, condition: Condition, tally: Tally }
+// The robot is blank if no column of robots was named.
+pub data Trial { build: Text, condition: Condition, tally: Tally, robot: Text = "" }
 
-table Column {
-  build
-  floor
-  payload
-  hours
-  faults
+type Column = build | floor | payload | hours | faults | robot(heading: Text)
+
+const usual_columns: List<Column> = [:build, :floor, :payload, :hours, :faults]
+
+fn Column.heading(self) -> Str {
+  match self {
+    :build => "build"
+    :floor => "floor"
+    :payload => "payload"
+    :hours => "hours"
+    :faults => "faults"
+    :robot(heading) => heading
+  }
+}
+
+fn as_heading(name: Str) -> Text { unicode.trim(name).lower_ascii() }
+
+pub fn can_name_robot_column(name: Str) -> Bool {
+  heading = as_heading(name)
+  not heading.is_empty() and usual_columns.all(column => column.heading() != heading)
 }
 
 pub type Problem =
@@ -33,9 +48,9 @@ pub fn BadLine.message(self) -> Text {
   reason: Text = match @problem {
     :not_utf8 => "the text isn't UTF-8"
     :not_csv(kind) => "{kind.message()}"
-    :missing_column(column) => "there's no column named {column.name}"
-    :blank(column) => "the {column.name} is blank"
-    :unprintable(column) => "the {column.name} has a control character"
+    :missing_column(column) => "there's no column named {column.heading()}"
+    :blank(column) => "the {column.heading()} is blank"
+    :unprintable(column) => "the {column.heading()} has a control character"
     :bad_hours => "hours must be a number from 0 to 9 trillion, with at most 6 decimal places"
     :bad_faults => "faults must be a whole number from 0 to 9 quintillion"
     :faults_without_hours => "there are faults but no driving time"
@@ -49,7 +64,7 @@ pub fn BadLine.message(self) -> Text {
 data Cells { headings: [Text], values: [Text] } where headings.size == values.size
 
 fn cell(row: Cells, column: Column) -> Str {
-  unicode.trim(row.values[row.headings.find(column.name) else panic("the header was checked")])
+  unicode.trim(row.values[row.headings.find(column.heading()) else panic("the header was checked")])
 }
 
 fn read_name(row: Cells, column: Column, may_be_blank: Bool) -> Text {
@@ -68,7 +83,7 @@ fn read_tally(hours_cell: Str, faults_cell: Str) -> Tally {
   Tally { hours, faults }
 }
 
-fn read_trial(headings: [Text], values: [Text]) -> Trial {
+fn read_trial(headings: [Text], values: [Text], robot_column: Column?) -> Trial {
   if values.size != headings.size { fail Problem.not_csv(:wrong_cell_count) }
   row = Cells { headings, values }
   build = read_name(row, :build, may_be_blank: false)
@@ -78,19 +93,18 @@ fn read_trial(headings: [Text], values: [Text]) -> Trial {
   may_be_blank = not counts.is_driven()
   floor = read_name(row, :floor, may_be_blank)
   payload = read_name(row, :payload, may_be_blank)
-  Trial { build, condition: Condition { floor, payload }, tally: counts }
+  robot: Text = if robot_column is some(column) { read_name(row, column, may_be_blank) } else { "" }
+  Trial { build, condition: Condition { floor, payload }, tally: counts, robot }
 }
 
 // csv.named_reader isn't used, because it refuses a repeated name even among the ignored columns.
-fn read_headings(edit reader: csv.Reader) -> List<Text> {
-  headings: List<Text> = if reader.next() {
-    reader.row.map(name => unicode.trim(name).lower_ascii())
-  } else {
-    []
-  }
+fn read_headings(edit reader: csv.Reader, robot_column: Column?) -> List<Text> {
+  headings: List<Text> = if reader.next() { reader.row.map(name => as_heading(name)) } else { [] }
 
-  for column in Column.all {
-    count = headings.count(heading => heading == column.name)
+  var needed = copy usual_columns
+  if robot_column is some(column) { needed.push(column) }
+  for column in needed {
+    count = headings.count(heading => heading == column.heading())
     if count == 0 {
       fail BadLine { line: reader.line, problem: :missing_column(column) }
     }
@@ -103,7 +117,7 @@ fn read_headings(edit reader: csv.Reader) -> List<Text> {
   headings
 }
 
-fn read_rows(take reader: csv.Reader, headings: [Text]) -> List<Trial> {
+fn read_rows(take reader: csv.Reader, headings: [Text], robot_column: Column?) -> List<Trial> {
   // **No row is dropped.** It reads to the end, and each call but that last one gives a trial.
   claim if succeeds { last csv.Reader.next returned false }
   claim if succeeds { result.size == csv.Reader.next.calls.size - 1 }
@@ -113,7 +127,9 @@ fn read_rows(take reader: csv.Reader, headings: [Text]) -> List<Trial> {
     invariant trials.size == csv.Reader.next.calls.size
 
     line = reader.line
-    trial = read_trial(headings, reader.row) catch problem { fail BadLine { line, problem } }
+    trial = read_trial(headings, reader.row, robot_column) catch problem {
+      fail BadLine { line, problem }
+    }
 
     // Every later sum is a part of this one, so none of them can overflow.
     total = total.checked_plus(trial.tally) else fail BadLine { line, problem: :too_large }
@@ -132,11 +148,12 @@ pub fn decode(bytes: [u8]) -> Str {
 }
 
 // Returns a trial for each row, or fails at the first line that can't be used.
-pub fn read(text: Str) -> List<Trial> {
+pub fn read(text: Str, robot_column_name: Text? = none) -> List<Trial> {
+  robot_column = robot_column_name.map(name => Column.robot(as_heading(name)))
   var reader = csv.reader(text, ',')
   {
-    headings = read_headings(edit reader)
-    read_rows(reader, headings)
+    headings = read_headings(edit reader, robot_column)
+    read_rows(reader, headings, robot_column)
   } catch csv.ParseError(e) {
     fail BadLine { line: e.line, problem: :not_csv(e.kind) }
   }

@@ -3,8 +3,8 @@ import random
 
 const header = "build,floor,payload,hours,faults\n"
 
-fn refusal(text: Str) -> Text {
-  _ = read(text) catch e { return e.message() }
+fn refusal(text: Str, robot_column: Text? = none) -> Text {
+  _ = read(text, robot_column) catch e { return e.message() }
   "accepted"
 }
 
@@ -62,6 +62,36 @@ test "the header has each column once" {
 test "other columns can share a name, and a heading is trimmed like a cell" {
   text = each("note,Note,{header}x,y,1.0,epoxy,full,1,0\n", "\u{a0}{header}1.0,epoxy,full,1,0\n")
   expect refusal(text) == "accepted"
+}
+
+test "the column of robots is matched like the others, and only if it's named" {
+  text = " Unit ,{header} R7\u{a0},1.0,epoxy,full,1,0\n,1.1,,,0,0\n"
+  expect read(text, each("unit", " UNIT\u{a0}")).map(trial => trial.robot) == ["R7", ""]
+  expect read(text).map(trial => trial.robot) == ["", ""]
+  expect refusal(text, "Robot") == "line 1: there's no column named robot"
+  expect read("unit,{text}", "unit") fails BadLine { line: 1, problem: :not_csv(:duplicate_column) }
+}
+
+test "a robot's name follows the rules for floors" {
+  for (row, reason) in [
+    (" ,1.0,epoxy,full,1,0", "the unit is blank"),
+    ("R\0x,1.0,,,0,0", "the unit has a control character"),
+  ] {
+    expect refusal("unit,{header}{row}\n", "unit") == "line 2: {reason}"
+    expect refusal("unit,{header}{row}\n") == "accepted"
+  }
+}
+
+test can_name_robot_column {
+  "robot"     => true
+  "floors"    => true
+  ""          => false
+  " \u{a0}"   => false
+  "build"     => false
+  "Floor"     => false
+  " payload " => false
+  "HOURS"     => false
+  "faults"    => false
 }
 
 // These need quoting, or differ only in ways that mustn't be smoothed over.
