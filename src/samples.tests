@@ -63,3 +63,23 @@ pub fn history(edit rng: random.Rng, count: Size, culprit: Int, rise: F64) -> Li
 
   runs
 }
+
+// Byte by byte, these are in neither this order nor that of their numbers.
+pub const robot_names: List<Text> = ["amr", "R9", "R10", "Éa", "r9"]
+
+// Draws patchy driving by robots that differ widely, with repeated and empty rows. The builds' rate
+// of faults may rise or fall too.
+pub fn fleet_history(edit rng: random.Rng) -> List<Run> {
+  wear = robot_names.map(_ => [1.0, 1.0, 1.0, 6.0, 30.0][rng.below(5)])
+  (change_at, change) = (rng.below(build_count), [0.2, 1.0, 4.0][rng.below(3)])
+  var runs = List<Run>()
+  for _ in 0..rng.between(4, 40) {
+    (robot, build) = (rng.below(robot_names.size), rng.below(build_count))
+    place = Place.all[rng.below(Place.all.size)]
+    per_hour = place.per_hour * wear[robot] * if build >= change_at { change } else { 1.0 }
+    driven = drive(edit rng, build, place, Hours(10 * rng.below(6)), per_hour)
+    runs.push(Run { ..driven, robot: robot_names[robot] })
+  }
+
+  runs
+}

@@ -1,0 +1,100 @@
+import random
+import ./plain_robots
+import ./samples { Place, Sample, drive, fleet_history, robot_names }
+import ./stretches { Division }
+import ./tally { Hours }
+
+fn by(robot: Str, build: Size, hours: Hours, faults: Int, place: Place = :epoxy_full) -> Run {
+  Run { ..samples.run(build, place, hours, faults), robot }
+}
+
+fn bad_names(runs: [Run]) -> List<Text> { Screening(runs).bad.map(robot => robot.name) }
+
+test "the bad robots, and what's kept, match a plain model's" {
+  var rng = random.new(1), most_rounds = 0
+  for _ in 0..200 {
+    runs = fleet_history(edit rng)
+    (screening, expected) = (Screening(runs), plain_robots.bad_robots(runs))
+    names = expected.map(robot => robot.name)
+    expect screening.bad.map(robot => robot.name) == names
+    expect screening.kept == runs.filter(run => not names.has(run.robot))
+    for at, robot in screening.bad {
+      expect robot.total == series.total_of(plain_robots.runs_by(runs, robot.name))
+      expect robot.shared.sum(one => one.own.faults) == expected[at].shared_faults
+      expect odds.expected_tenths(robot.shared).to_int() == expected[at].expected_tenths
+      most_rounds = max(most_rounds, expected[at].round)
+    }
+  }
+
+  expect most_rounds >= 3
+}
+
+test "a hard floor, payload or build never makes a robot bad" (drawn: List<(Sample, u8)>) {
+  runs = drawn.map(((sample, robot)) => {
+    hours = Int(sample.tenths_of_hours)
+    per_hour = [1, 7, 50][Int(sample.place)] * 10.pow(sample.build)
+    name = robot_names[Int(robot) % robot_names.size]
+    by(name, sample.build, Hours(hours), hours * per_hour, sample.place)
+  })
+
+  expect bad_names(runs).is_empty()
+}
+
+test "the bar counts each robot with driving time, and stays the same in later rounds" {
+  // A's odds are 59.5.
+  pair: List<Run> = [by("A", 0, 100, 8), by("B", 0, 100, 0)]
+  expect bad_names(pair + [by("C", 0, 0, 0)]) == ["A"]
+  expect bad_names(pair + [by("C", 1, 1, 0)]).is_empty()
+  expect bad_names(pair + [by("C", 0, 100, 900)]) == ["C"]
+}
+
+test "robots that reach the bar in one round go together, even if each was the other's peer" {
+  runs = [
+    by("R9", 0, 1, 9),
+    by("R10", 0, 100, 0),
+    by("R9", 1, 100, 0),
+    by("R10", 1, 1, 9),
+    by("R9", 2, 1, 9),
+    by("R10", 3, 1, 9),
+    by("C", 2, 100, 0),
+    by("C", 3, 100, 0),
+  ]
+  bad = Screening(runs).bad
+  expect bad.map(robot => (robot.name, Int(robot.shared.size))) == [("R10", 3), ("R9", 3)]
+}
+
+// Each of eight builds is driven by about a quarter of twenty robots, of which R0 may be worn.
+fn simulated_fleet(edit rng: random.Rng, wear: F64, rise_at_4: F64) -> List<Run> {
+  var runs = List<Run>()
+  for build in 0..8 {
+    for robot in 0..20 {
+      if not rng.chance(0.25) { continue }
+      per_hour = 0.05 * (if robot == 0 { wear } else { 1.0 })
+        * if build >= 4 { rise_at_4 } else { 1.0 }
+      runs.push(Run { ..drive(edit rng, build, :epoxy_full, 100, per_hour), robot: "R{robot}" })
+    }
+  }
+
+  runs
+}
+
+test "a robot that's ten times as bad gets a build blamed in under 5% of histories" {
+  var rng = random.new(2), blamed_unscreened = 0, blamed = 0
+  for _ in 0..200 {
+    runs = simulated_fleet(edit rng, 10.0, 1.0)
+    if Division(runs, 8).finding.suspects is not none { blamed_unscreened += 1 }
+    if Division(Screening(runs).kept, 8).finding.suspects is not none { blamed += 1 }
+  }
+
+  expect blamed_unscreened > 80 and blamed < 10
+}
+
+test "with like robots, under 5% of histories have a bad one, whether or not a build is bad" {
+  var rng = random.new(3), accused = 0
+  rise = each(1.0, 4.0)
+  for _ in 0..200 {
+    if not bad_names(simulated_fleet(edit rng, 1.0, rise)).is_empty() { accused += 1 }
+  }
+
+  expect accused < 10
+}
