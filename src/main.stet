@@ -1,4 +1,4 @@
-// whichbuild [--trial-suffix WORD]... [FILE]
+// whichbuild [--trial-suffix WORD]... [--robot-column NAME] [FILE]
 //
 // Reads field trials, and reports where in a series of firmware builds a fault became more common.
 import cli
@@ -7,19 +7,26 @@ import system
 import ./advice
 import ./history { History }
 import ./report
+import ./robots { Screening }
 import ./stretches { Division }
 import ./trials
 
 // Finds the firmware build in which a fault became more common.
 data Options {
-  file: cli.File?,          // CSV with the columns build, floor, payload, hours and faults
-  trial_words: List<Word>,  // another word that marks a trial build, as rc does in 2.4-rc1
+  file: cli.File?,             // CSV with the columns build, floor, payload, hours and faults
+  trial_words: List<Word>,     // another word that marks a trial build, as rc does in 2.4-rc1
+  robot_column: RobotColumn?,  // the column of robots, to tell a bad robot from a bad build
 }
 
 type Word = Text
   where not it.is_empty() and it.bytes.all(byte => byte.is_letter()), "must be letters from a to z"
 
-Options is cli.Cli { file as "FILE", trial_words as "--trial-suffix WORD" }
+type RobotColumn = Text
+  where trials.can_name_robot_column(it), "can't be blank, or one of the five usual columns"
+
+Options is cli.Cli {
+  file as "FILE", trial_words as "--trial-suffix WORD", robot_column as "--robot-column NAME"
+}
 
 type Failure = bad_trials(Text) | read_failed(Text) | write_failed(Text)
 
@@ -29,10 +36,19 @@ fn read_input(file: cli.File?) -> List<u8> {
 
 fn run(options: Options) {
   input = read_input(options.file)
-  rows = trials.read(trials.decode(input)) catch e { fail Failure.bad_trials(e.message()) }
+  rows = trials.read(trials.decode(input), options.robot_column) catch e {
+    fail Failure.bad_trials(e.message())
+  }
+
   past = History(rows, options.trial_words) catch e { fail Failure.bad_trials(e.message) }
-  division = Division(past.runs, past.builds.size)
-  text = report.write(past.builds, division, advice.next_trial(division.finding))
+  screening = if options.robot_column is none {
+    Screening { kept: past.runs }
+  } else {
+    Screening(past.runs)
+  }
+
+  division = Division(screening.kept, past.builds.size)
+  text = report.write(past.builds, screening, division, advice.next_trial(division.finding))
   io.with_stdout(add => add(text)) catch e {
     fail Failure.write_failed("the output is incomplete: {e.text()}")
   }

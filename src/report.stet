@@ -3,6 +3,8 @@ import unicode
 import ./accounts { Account, LeftOut, Sides }
 import ./advice { NextTrial }
 import ./findings { Build, Finding, confidence_percent }
+import ./odds
+import ./robots { BadRobot, Screening }
 import ./spans { Span }
 import ./stretches { Division, Stretch }
 import ./tally { Hours, Tally }
@@ -60,11 +62,24 @@ fn next_trial_text(labels: [Text], next: NextTrial) -> Text {
   "drive {list_text(builds)} for {hours} on {condition_text(next.condition)}, to {purpose}"
 }
 
-fn remarks(build: Build, is_suspect: Bool) -> Text {
+fn without_text(robot_names: [Text]) -> Text {
+  if robot_names.is_empty() { return "" }
+  ", without {if robot_names.size == 1 { "robot" } else { "robots" }} {list_text(robot_names)}"
+}
+
+fn bad_robot_text(robot: BadRobot) -> Text {
+  faults = robot.shared.sum(group => group.own.faults).with_noun("fault", "faults")
+  tenths = odds.expected_tenths(robot.shared).decimal().pad_start(2, '0')
+  point = tenths.size - 1
+  "Bad robot: {robot.name} ({tally_text(robot.total)}), set aside for {faults} "
+    + "where its peers' rates give {tenths[..point]}.{tenths[point..]}\n"
+}
+
+fn remarks(build: Build, is_suspect: Bool, had_bad_robot: Bool) -> Text {
   var found = List<Text>()
   if is_suspect { found.push("suspect") }
   if not build.driving.is_driven() {
-    found.push("not driven")
+    found.push(if had_bad_robot { "driven only by bad robots" } else { "not driven" })
   } else if not build.candidate.has_evidence {
     found.push("no evidence")
   }
@@ -79,7 +94,7 @@ fn score_text(score: F64?) -> Text {
   if text == "-0.0" { "0.0" } else { text }
 }
 
-fn build_table(labels: [Text], finding: Finding) -> Text {
+fn build_table(labels: [Text], finding: Finding, had_bad_robot: fn(Size) -> Bool) -> Text {
   total_weight = finding.total_weight()
   var rows: List<List<Text>> = [["Build", "Hours", "Faults", "Score", "Chance"]]
   for at, build in finding.builds {
@@ -87,7 +102,8 @@ fn build_table(labels: [Text], finding: Finding) -> Text {
     row += if build.driving.is_driven() { cells(build.driving) } else { ["0", "-"] }
     row.push(score_text(build.score))
     row.push(if at == 0 { "-" } else { chance_text(build.candidate.weight, total_weight) })
-    remark = remarks(build, finding.suspects is some(span) and span.first <= at <= span.last)
+    is_suspect = finding.suspects is some(span) and span.first <= at <= span.last
+    remark = remarks(build, is_suspect, had_bad_robot(at))
     if not remark.is_empty() { row.push(remark) }
     rows.push(row)
   }
@@ -145,7 +161,12 @@ fn cuts_text(all_labels: [Text], division: Division) -> Text {
   text
 }
 
-pub fn write(all_labels: [Text], division: Division, next: NextTrial) -> Text {
+pub fn write(
+  all_labels: [Text],
+  screening: Screening,
+  division: Division,
+  next: NextTrial,
+) -> Text {
   span = division.stretches[division.reported].span
   labels = all_labels[span.first..span.last + 1]
   finding = division.finding
@@ -155,6 +176,9 @@ pub fn write(all_labels: [Text], division: Division, next: NextTrial) -> Text {
     "No split can be scored: no floor and payload has both a fault and two builds driven.\n"
   }
 
-  summary = "{verdict(labels, finding)}Next trial: {next_trial_text(labels, next)}\n"
-  "{summary}{cuts_text(all_labels, division)}\n{build_table(labels, finding)}\n{split}"
+  without = without_text(screening.bad.map(robot => robot.name))
+  summary = "{verdict(labels, finding)}Next trial: {next_trial_text(labels, next)}{without}\n"
+    + screening.bad.map(bad_robot_text).join("")
+  builds = build_table(labels, finding, at => screening.builds_driven_by_bad.has(span.first + at))
+  "{summary}{cuts_text(all_labels, division)}\n{builds}\n{split}"
 }

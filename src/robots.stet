@@ -16,9 +16,9 @@ pub data BadRobot {
 }
 
 pub data Screening {
-  bad: List<BadRobot>,  // most faults first, and then by name
-  kept: List<Run>,      // the other robots' runs
-  builds_driven_by_bad: Set<Size>,
+  bad: List<BadRobot> = [],  // most faults first, and then by name
+  builds_driven_by_bad: Set<Size> = Set(),
+  kept: List<Run>,  // the other robots' runs
 }
 
 // A run whose group has a number, since a round has to look up each group again.
