@@ -1,7 +1,6 @@
 # Notes
 
 ## Open questions
-- What if every robot with driving time is bad? The file would then have no driving, so it's refused as such a file is, with exit code 1, and the message names the robots.
 - Which way does a half go in "to the nearest tenth"? It goes up, so peers' rates that give 0.25 faults print as 0.3.
 - For the caution, does "the most faults among those counted in the last table's After column" count just the faults in that column? It's taken to, so a robot's faults before the split, or under a condition that's left out, don't count.
 

@@ -8,9 +8,6 @@ pub data Comparison { own: Tally, peers: Tally } where own.hours > 0, peers.hour
 // The odds weigh this many times the peers' rate of faults against an equal rate.
 const times_as_bad = 5
 
-// Rounding moves a sum of logs by less than this share of it, even with a million terms.
-const rounding_margin = 1e-9
-
 // Exact odds grow by several digits for each fault, so with more than this they'd take too long.
 const max_faults_for_exact_odds = 10_000
 
@@ -43,13 +40,13 @@ pub fn reach(comparisons: [Comparison], bar: Int) -> Bool {
     log_needed += F64(both.faults) * (F64(times_as_bad - 1) * share).log1p()
   }
 
-  // Round numbers of hours can give odds that equal the bar, and logs can't be trusted with those.
   lead = F64(own_faults) * F64(times_as_bad).ln() - log_needed
-  if lead.abs() <= rounding_margin * log_needed and all_faults <= max_faults_for_exact_odds {
-    return reach_exactly(comparisons, bar)
-  }
+  worst_rounding = F64(comparisons.size + 16) * F64.epsilon() * log_needed
+  if lead.abs() > worst_rounding { return lead > 0.0 }
 
-  lead >= 0.0
+  // The logs can't tell, as when round numbers of hours give odds that equal the bar. If exact odds
+  // are out of reach too, the robot gets the benefit of the doubt.
+  all_faults <= max_faults_for_exact_odds and reach_exactly(comparisons, bar)
 }
 
 // Returns the faults that the peers' rates give for the robot's hours, in tenths, with a half

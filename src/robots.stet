@@ -59,6 +59,7 @@ fn Robot.comparisons(self, group_totals: [Tally]) -> List<Comparison> {
   found
 }
 
+// Some robot is always left, since the odds of all of a group's robots multiply to at most 1.
 fn find_bad(runs: [Run]) -> List<BadRobot> {
   (stints, totals) = number_groups(runs.filter(run => run.tally.is_driven()))
   var group_totals = totals, bad = List<BadRobot>()

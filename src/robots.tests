@@ -63,6 +63,17 @@ test "robots that reach the bar in one round go together, even if each was the o
   expect bad.map(robot => (robot.name, Int(robot.shared.size))) == [("R10", 3), ("R9", 3)]
 }
 
+test "some robot is always left, even where logs can't tell the odds from the bar" {
+  (long, many) = (Hours(4_000_000_000_000), 4_000_000_000_000_000_000)
+  runs = [
+    by("A", 0, 0.000001, many),
+    by("B", 0, long, 0),
+    by("B", 1, 0.000001, many),
+    by("A", 1, long, 0),
+  ]
+  expect bad_names(runs).is_empty()
+}
+
 // Each of eight builds is driven by about a quarter of twenty robots, of which R0 may be worn.
 fn simulated_fleet(edit rng: random.Rng, wear: F64, rise_at_4: F64) -> List<Run> {
   var runs = List<Run>()
