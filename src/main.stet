@@ -5,6 +5,7 @@ import cli
 import io
 import system
 import ./advice
+import ./caution
 import ./history { History }
 import ./report
 import ./robots { Screening }
@@ -41,14 +42,12 @@ fn run(options: Options) {
   }
 
   past = History(rows, options.trial_words) catch e { fail Failure.bad_trials(e.message) }
-  screening = if options.robot_column is none {
-    Screening { kept: past.runs }
-  } else {
-    Screening(past.runs)
-  }
-
+  has_robots = options.robot_column is not none
+  screening = if has_robots { Screening(past.runs) } else { Screening { kept: past.runs } }
   division = Division(screening.kept, past.builds.size)
-  text = report.write(past.builds, screening, division, advice.next_trial(division.finding))
+  rests_on = if has_robots { caution.robot_behind_suspects(division.finding) } else { none }
+  next = advice.next_trial(division.finding)
+  text = report.write(past.builds, screening, division, rests_on, next)
   io.with_stdout(add => add(text)) catch e {
     fail Failure.write_failed("the output is incomplete: {e.text()}")
   }

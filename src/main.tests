@@ -517,6 +517,37 @@ test "a robot with no driving time doesn't raise the bar" with scenarios {
   })
 }
 
+test "suspects that rest on one robot get a caution" with scenarios {
+  with_tool(() => {
+    rows = """
+      1.1,epoxy,full,100,3,R1
+      1.1,epoxy,full,50,25,R7
+      1.2,epoxy,full,100,2,R2
+      1.3,epoxy,full,100,30,R3
+      1.3,steel,full,100,90,R4
+      """
+    expect robot_output_for(rows) == """
+      Suspect: 1.3 (99.9% chance)
+      Next trial: drive 1.2 and 1.3 for 36 hours each on floor epoxy with payload full, to confirm, without robots R7 and R3
+      Bad robot: R7 (50 h, 25 faults), set aside for 25 faults where its peers' rates give 1.5
+      Caution: without robot R3, these builds would have no suspects
+
+      Build  Hours  Faults  Score  Chance
+      1.1      100       3      -       -
+      1.2      100       2    2.1   <0.1%
+      1.3      200     120    8.1   99.9%  suspect
+
+      The split just before 1.3 scores highest:
+                      Before          After           Used
+      Floor  Payload   hours  faults  hours  faults  hours  faults
+      epoxy  full        200       5    100      30    300      35
+      Total              200       5    100      30    300      35
+      Left out: floor steel with payload full, driven only after the split (100 h, 90 faults)
+
+      """
+  })
+}
+
 test "a column of robots that can't be used prints no report" with scenarios {
   with_tool(() => {
     input = "{robot_header}1.1,epoxy,full,100,3,R1\n1.2,epoxy,full,100,30, \n"

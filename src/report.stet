@@ -161,10 +161,12 @@ fn cuts_text(all_labels: [Text], division: Division) -> Text {
   text
 }
 
+// `rests_on` is the robot to print a caution about, if there is one.
 pub fn write(
   all_labels: [Text],
   screening: Screening,
   division: Division,
+  rests_on: Text?,
   next: NextTrial,
 ) -> Text {
   span = division.stretches[division.reported].span
@@ -176,9 +178,16 @@ pub fn write(
     "No split can be scored: no floor and payload has both a fault and two builds driven.\n"
   }
 
-  without = without_text(screening.bad.map(robot => robot.name))
+  var robot_names = screening.bad.map(robot => robot.name)
+  var robot_lines = screening.bad.map(bad_robot_text)
+  if rests_on is some(name) {
+    robot_names.push(name)
+    robot_lines.push("Caution: without robot {name}, these builds would have no suspects\n")
+  }
+
+  without = without_text(robot_names)
   summary = "{verdict(labels, finding)}Next trial: {next_trial_text(labels, next)}{without}\n"
-    + screening.bad.map(bad_robot_text).join("")
+    + robot_lines.join("")
   builds = build_table(labels, finding, at => screening.builds_driven_by_bad.has(span.first + at))
   "{summary}{cuts_text(all_labels, division)}\n{builds}\n{split}"
 }

@@ -1,12 +1,8 @@
 import random
 import ./plain_robots
-import ./samples { Place, Sample, drive, fleet_history, robot_names }
+import ./samples { Sample, drive, fleet_history, robot_names, run_by }
 import ./stretches { Division }
 import ./tally { Hours }
-
-fn by(robot: Str, build: Size, hours: Hours, faults: Int, place: Place = :epoxy_full) -> Run {
-  Run { ..samples.run(build, place, hours, faults), robot }
-}
 
 fn bad_names(runs: [Run]) -> List<Text> { Screening(runs).bad.map(robot => robot.name) }
 
@@ -34,7 +30,7 @@ test "a hard floor, payload or build never makes a robot bad" (drawn: List<(Samp
     hours = Int(sample.tenths_of_hours)
     per_hour = [1, 7, 50][Int(sample.place)] * 10.pow(sample.build)
     name = robot_names[Int(robot) % robot_names.size]
-    by(name, sample.build, Hours(hours), hours * per_hour, sample.place)
+    run_by(name, sample.build, Hours(hours), hours * per_hour, sample.place)
   })
 
   expect bad_names(runs).is_empty()
@@ -42,22 +38,22 @@ test "a hard floor, payload or build never makes a robot bad" (drawn: List<(Samp
 
 test "the bar counts each robot with driving time, and stays the same in later rounds" {
   // A's odds are 59.5.
-  pair: List<Run> = [by("A", 0, 100, 8), by("B", 0, 100, 0)]
-  expect bad_names(pair + [by("C", 0, 0, 0)]) == ["A"]
-  expect bad_names(pair + [by("C", 1, 1, 0)]).is_empty()
-  expect bad_names(pair + [by("C", 0, 100, 900)]) == ["C"]
+  pair: List<Run> = [run_by("A", 0, 100, 8), run_by("B", 0, 100, 0)]
+  expect bad_names(pair + [run_by("C", 0, 0, 0)]) == ["A"]
+  expect bad_names(pair + [run_by("C", 1, 1, 0)]).is_empty()
+  expect bad_names(pair + [run_by("C", 0, 100, 900)]) == ["C"]
 }
 
 test "robots that reach the bar in one round go together, even if each was the other's peer" {
   runs = [
-    by("R9", 0, 1, 9),
-    by("R10", 0, 100, 0),
-    by("R9", 1, 100, 0),
-    by("R10", 1, 1, 9),
-    by("R9", 2, 1, 9),
-    by("R10", 3, 1, 9),
-    by("C", 2, 100, 0),
-    by("C", 3, 100, 0),
+    run_by("R9", 0, 1, 9),
+    run_by("R10", 0, 100, 0),
+    run_by("R9", 1, 100, 0),
+    run_by("R10", 1, 1, 9),
+    run_by("R9", 2, 1, 9),
+    run_by("R10", 3, 1, 9),
+    run_by("C", 2, 100, 0),
+    run_by("C", 3, 100, 0),
   ]
   bad = Screening(runs).bad
   expect bad.map(robot => (robot.name, Int(robot.shared.size))) == [("R10", 3), ("R9", 3)]
@@ -66,10 +62,10 @@ test "robots that reach the bar in one round go together, even if each was the o
 test "some robot is always left, even where logs can't tell the odds from the bar" {
   (long, many) = (Hours(4_000_000_000_000), 4_000_000_000_000_000_000)
   runs = [
-    by("A", 0, 0.000001, many),
-    by("B", 0, long, 0),
-    by("B", 1, 0.000001, many),
-    by("A", 1, long, 0),
+    run_by("A", 0, 0.000001, many),
+    run_by("B", 0, long, 0),
+    run_by("B", 1, 0.000001, many),
+    run_by("A", 1, long, 0),
   ]
   expect bad_names(runs).is_empty()
 }

@@ -17,6 +17,16 @@ pub fn run(build: Size, place: Place, hours: Hours, faults: Int) -> Run {
   Run { build, condition: place.condition(), tally: Tally { hours, faults } }
 }
 
+pub fn run_by(
+  robot: Str,
+  build: Size,
+  hours: Hours,
+  faults: Int,
+  place: Place = :epoxy_full,
+) -> Run {
+  Run { ..run(build, place, hours, faults), robot }
+}
+
 pub const build_count = 6
 
 // Labels for those builds, if "field" is a trial word. They're oldest first, which is neither the
