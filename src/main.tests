@@ -1,6 +1,8 @@
 // These tests run the real main on a simulated machine.
+import random
 import server/scenarios { CommandResult, run_command, write_file }
 import ./findings { Finding }
+import ./plain_robots
 import ./plain_stretches { PlainStretch }
 import ./samples { Place, Sample, build_count, names, runs_of }
 import ./series { Run }
@@ -567,15 +569,16 @@ test "a column of robots that can't be used prints no report" with scenarios {
 
 // Returns the report's summary, its table of builds and its split, as lines with single spaces.
 // Every build is listed in the file, so a run's position is its place in the report.
-fn report_of(runs: [Run]) -> List<List<Text>> {
-  var input: Text = header
+fn report_of(runs: [Run], option: Str = "") -> List<List<Text>> {
+  var input: Text = robot_header
   for run in runs {
     (place, counts) = (run.condition, run.tally)
-    input.add("{names[run.build]},{place.floor},{place.payload},{counts.hours},{counts.faults}\n")
+    input.add("{names[run.build]},{place.floor},{place.payload},{counts.hours},{counts.faults},")
+    input.add("{run.robot}\n")
   }
 
-  for name in names { input.add("{name},,,0,0\n") }
-  outcome = run_command("--trial-suffix field", input: input)
+  for name in names { input.add("{name},,,0,0,\n") }
+  outcome = run_command("--trial-suffix field {option}", input: input)
   expect outcome.exit_code == 0 and outcome.stderr == ""
   outcome.stdout.split_text("\n\n")
     .map(part => part.lines().map(line => line.words().list().join(" ")))
@@ -772,4 +775,61 @@ test "the printed report agrees with the rows of a file with falls" (
   })
 
   with_tool(() => expect_report(falling + runs_of(extra[..each(0, 1, 2)])))
+}
+
+// Starts from the report that the file gets without the option, once its bad robots' rows are zero.
+fn plain_robot_report(runs: [Run]) -> List<List<Text>> {
+  var robot_names = List<Text>(), lines = List<Text>()
+  for bad in plain_robots.bad_robots(runs) {
+    own = plain_robots.runs_by(runs, bad.name)
+    robot_names.push(bad.name)
+    lines.push(
+      "Bad robot: {bad.name} ({hours(own)} h, {faults(own).with_commas()} faults), set aside for "
+        + "{bad.shared_faults.with_commas()} faults where its peers' rates give "
+        + "{bad.expected_tenths / 10}.{bad.expected_tenths % 10}"
+    )
+  }
+
+  kept = plain_robots.zeroed(runs, robot_names)
+  shown = PlainStretch { first: 0, size: build_count, runs: kept }.reported()
+  if plain_robots.caution(shown) is some(name) {
+    robot_names.push(name)
+    lines.push("Caution: without robot {name}, these builds would have no suspects")
+  }
+
+  var report = report_of(kept)
+  report[0][1] += match robot_names {
+    [] => ""
+    [only] => ", without robot {only}"
+    else => {
+      last = robot_names.size - 1
+      ", without robots {robot_names[..last].join(", ")} and {robot_names[last]}"
+    }
+  }
+
+  for at, line in lines { report[0].insert(2 + at, line) }
+  for at in 0..shown.size {
+    if runs.any(run => run.build == shown.first + at and run.tally.hours > 0) {
+      report[1][1 + at] = report[1][1 + at].replace("not driven", "driven only by bad robots")
+    }
+  }
+
+  report
+}
+
+test "the report on a fleet is that of the file without its bad robots' driving" with scenarios {
+  var rng = random.new(4), cautions_with_cuts = 0, emptied_with_cuts = 0
+  with_tool(() => {
+    for _ in 0..150 {
+      runs = samples.fleet_history(edit rng)
+      report = report_of(runs, "--robot-column robot")
+      expect report == plain_robot_report(runs)
+      if report[0].any(line => line.starts_with("Cut before")) {
+        cautions_with_cuts += report[0].count(line => line.starts_with("Caution"))
+        emptied_with_cuts += report[1].count(line => line.ends_with("only by bad robots"))
+      }
+    }
+  })
+
+  expect cautions_with_cuts > 0 and emptied_with_cuts > 0
 }

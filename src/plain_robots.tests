@@ -1,6 +1,8 @@
 // A slow model of the rules for robots, in the words of README.md. It adds up the rows afresh for
 // each robot and round, and its odds are exact fractions.
 import big { Integer }
+import ./findings { Finding }
+import ./plain_stretches { PlainStretch }
 import ./series { Run }
 import ./tally
 
@@ -65,4 +67,18 @@ pub fn bad_robots(runs: [Run]) -> List<PlainBadRobot> {
   }
 
   bad.sorted_by(robot => robot.name).sorted_by(robot => -faults(runs_by(runs, robot.name)))
+}
+
+// Returns the robot to caution about, for the stretch that's reported.
+pub fn caution(shown: PlainStretch) -> Text? {
+  if not shown.has_suspects() { return none }
+
+  split = Finding(shown.runs, shown.size).likeliest() else panic("suspects have a score")
+  before = shown.runs.filter(run => run.build < split and run.tally.hours > 0)
+  after = shown.runs.filter(
+    run => run.build >= split and before.any(old_run => old_run.condition == run.condition)
+  )
+  name = drivers(after).sorted_by(driver => -faults(runs_by(after, driver)))[0]
+  without = PlainStretch { ..shown, runs: zeroed(shown.runs, [name]) }
+  if without.has_suspects() { none } else { name }
 }
