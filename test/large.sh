@@ -1,5 +1,5 @@
 #!/bin/sh
-# Runs the built program, $PROGRAM, on a million trials, with many builds or many conditions.
+# Runs the built program, $PROGRAM, on a million trials, with many builds, conditions or robots.
 set -eu
 
 # Writes trials of $1 builds on $2 floors, in a scrambled order. The floors differ fivefold, and
@@ -33,3 +33,27 @@ trials 100000 10 61234 30000 | "$PROGRAM" > out
 expect_line '^Suspect: 1.30617-rc1 ('
 expect_line '^Set aside: 1.0-rc1 to 1.14999 (3030000 h, 18,000,000 faults)$'
 expect_line '^Total .* 7070000 '
+
+# Writes trials of a thousand robots on 998 builds, with faults four times as common from build 600
+# on. The first $1 robots are bad. Each of those has a floor that it shares with just the next, whose
+# own faults it hides, so that each takes a round of its own.
+fleet() {
+  awk -v bad="$1" 'BEGIN {
+    print "build,floor,payload,hours,faults,robot"
+    for (robot = 0; robot < 1000; robot++) {
+      for (build = 0; build < 998; build++) {
+        printf "1.%d,epoxy,full,10.1,%d,R%d\n", build, (build >= 600 ? 4 : 1), robot
+      }
+      if (robot < bad) {
+        printf "1.0,f%d,full,100,100000,R%d\n", robot, robot
+        printf "1.0,f%d,full,100,0,R%d\n", robot, robot + 1
+      }
+    }
+  }'
+}
+
+fleet 998 | "$PROGRAM" --robot-column robot > out
+expect_line '^Suspect: 1.600 ('
+expect_line '^Bad robot: R997 (10279.8 h, 102,192 faults), .* 102,192 faults .* give 2192.0$'
+expect_line '^Total .* 20159.6 '
+[ "$(grep -c '^Bad robot' out)" = 998 ] || { echo "expected 998 bad robots"; exit 1; }
