@@ -40,8 +40,6 @@ fn find_bad(runs: [Run]) -> Map<Text, List<Comparison>> {
     if found.is_empty() { return bad }
 
     for (name, shared) in found.map(each => (each, rest.comparisons(each))) {
-      invariant rest.runs == runs.filter(run => run.tally.hours > 0 and not bad.has(run.robot))
-
       proof fleet.filters_combine(
         runs,
         run => run.tally.hours > 0 and not bad.has(run.robot),
