@@ -34,6 +34,7 @@
 - Rows that repeat are separate trials, and are added up.
 - A blank name, or one with a control character, is refused. A row with no hours can leave its floor, payload and robot blank.
 - A file is refused if it has fewer than two builds, or no driving time at all, or if a row has faults but no driving time.
+- A build that had no driving time in the file says "not driven", even if its row names a bad robot.
 - Builds are ordered once, for the whole file. The rules below apply to each stretch by itself, with its own oldest and newest builds.
 - The oldest build is never a suspect, since there's nothing before it to compare with.
 - A build has "no evidence" if each condition that it was driven under has no other build or no fault. Like one that wasn't driven, it's a suspect just when the next build is, unless it's the oldest or the newest.

@@ -31,7 +31,7 @@ That prints:
     Left out: floor steel with payload 300kg, driven only after the split (135.5 h, 47 faults)
 
 ## The input
-The input is CSV, from a file or from standard input. It needs the columns `build`, `floor`, `payload`, `hours` and `faults`, and any others are ignored. Rows can come in any order. To list a build that nobody has driven, give it a row with 0 hours and 0 faults.
+The input is CSV, from a file or from standard input. It needs the columns `build`, `floor`, `payload`, `hours` and `faults`, and any others are ignored, unless `--robot-column` names one. Rows can come in any order. To list a build that nobody has driven, give it a row with 0 hours and 0 faults.
 
 Builds go in the order of glibc's `strverscmp`, except that a trial build such as `2.4-rc1` comes before `2.4`. The trial words are alpha, beta, dev, nightly, pre, prerelease, preview, rc, snapshot, test, testing and trial. This adds one, for labels such as `2.4-field3`:
 
@@ -63,6 +63,36 @@ A report on one stretch accounts for the others after "Next trial":
 
 For the suspects of a stretch that was set aside, run it on just those builds' rows.
 
+## Telling a bad robot from a bad build
+One robot with a worn wheel can get a build blamed. If the file says which robot drove each trial, name that column:
+
+    tmp/main --robot-column robot trials.csv
+
+It's matched like the five usual columns, and can't be one of them. Only a row with no hours may leave its robot blank. Bad robots are found in the whole file, before any cut:
+
+- A group is one build, floor and payload. A robot shares a group if both it and another robot have driving time there. Those others are its peers.
+- In a shared group with F faults, a robot with f of them and a share p of the hours has odds of 5^f / (1 + 4p)^F. Its odds are multiplied over its shared groups. They weigh five times its peers' rate against an equal rate.
+- A robot is bad if its odds reach 20 times the number of robots with driving time in the file.
+- All that reach that bar are set aside together. The rest are judged again without them, against the same bar, until a round finds none. Some robot is always left.
+
+The report is the one that the file would get if the bad robots' rows had 0 hours and 0 faults. A build that so loses all of its driving says "driven only by bad robots".
+
+A robot that drove alone has no peers to show it up. So if there are suspects, the reported stretch is scored again, with no cuts, without the robot that has the most of the faults in the last table's After column. If that leaves no suspects, there's a caution, though the verdict and the tables stay. These lines follow "Next trial", which then ends ", without robots R7 and R3":
+
+    Bad robot: R7 (120.5 h, 46 faults), set aside for 40 faults where its peers' rates give 2.5
+    Caution: without robot R3, these builds would have no suspects
+
+The brackets hold all of the robot's driving. The 40 is its faults in shared groups, in the round that found it, and the 2.5 is what it would have had there at its peers' rates. Bad robots are listed with the most faults first. There and for the caution, a tie goes to the first name, byte by byte.
+
+This rule has limits:
+- **A robot needs sound peers to be found.** One that drove alone, or only beside others as bad, stays in. The caution tries just one robot, so two such robots can get a build blamed with no warning.
+- **A caution doesn't say that the robot is bad.** A real rise gets one too, if only one robot drove the newer builds.
+- **A build that harms only some robots looks like bad robots.** If it only upsets one kind of motor, those robots may be set aside, and the build cleared.
+- **A robot is judged on its whole history.** A long good record can hide a wheel that wore lately, and a bad robot's good hours are set aside with the rest.
+- **A robot that's only twice as bad is usually missed,** however long it drives, and can still get a build blamed.
+- **Odds that are within rounding of the bar** are worked out exactly if the robot's shared groups have at most 10,000 faults. With more, that robot isn't taken as bad.
+- **Each round judges every robot again.** A million rows of a thousand robots took 2 to 6 seconds, and 7 when made to need a thousand rounds.
+
 ## Limits
 The examples here are faults in 100 hours of each build.
 
@@ -70,7 +100,7 @@ The examples here are faults in 100 hours of each build.
 - **A short dip can be missed.** A fall is judged on all of a stretch's driving on each side. One build with 2 faults, and five on each side with 40, shows neither a fall nor a rise.
 - **The report may not cover the newest builds.** A suspect's fault may since have been mended, and the next trial stays within the reported stretch.
 - **The chances take the cuts as certain,** though they come from the same trials. Each stretch is also another chance of a false alarm.
-- **Faults are taken to be independent,** at a steady rate under each condition. If they come in bursts, as from one bad robot, the chances are too confident. With five at a time, over a quarter of simulated histories with no rise had suspects.
+- **Faults are taken to be independent,** at a steady rate under each condition. If they come in bursts, as from a bad robot that isn't set aside, the chances are too confident. With five at a time, over a quarter of simulated histories with no rise had suspects.
 - **Each cut has its parts scored again.** A million trials with 256 cuts took 33 seconds. At worst, each cut takes off only a build or two, and the time grows with the square of their number: 4,000 builds with 2,000 cuts took 11 seconds.
 
 ## What's proved
@@ -79,7 +109,13 @@ The proofs cover every input for which the program returns an answer. That it do
 **The rows.** These stop at the cells: reading the header, and the cells' names and numbers, is only tested.
 - If a file is accepted, it was read to its end, and there are as many trials as the CSV reader found rows.
 - Trials that were read are refused just when they have fewer than two builds or no driving time.
-- The builds are the trials' labels, each once. Each trial is kept, with its own build, condition, hours and faults.
+- The builds are the trials' labels, each once. Each trial is kept, with its own build, condition, robot, hours and faults.
+
+**The robots.** These take the odds as given: which robots reach the bar is only tested.
+- Each comparison is of a robot's hours and faults on one build, floor and payload with the sums of the other robots' there, leaving out those that an earlier round found. No group that it shares is missed.
+- A trial is kept just when its robot isn't listed as bad. A bad robot's hours and faults are the sums of its trials, and those plus the kept trials are every hour and fault of the file.
+
+From here on, the file and its trials mean those that were kept.
 
 **The stretches.** These take the cuts as given: whether and where there's a fall is only tested.
 - Each build is in just one stretch. A stretch's hours and faults are the sums of its trials, and together the stretches have every hour and fault of the file.
@@ -108,9 +144,11 @@ The sums and the suspects below are those of the stretch that's reported, and "o
 - Finding the suffixes, `strverscmp` itself and the sorted order. Generated versions have to come out in the order of their numbers and suffixes.
 - The scores and chances, which use floating point, and so also that the scoring keeps conditions apart. Both are compared with plain models. In simulated histories, under 5% blame a build when nothing changed, and after a fourfold rise, at least 95% of the spans hold the true build. A rise that's barely detectable is placed less well: about 90% of the spans held it, in a simulation run by hand.
 - The falls and the cuts, which are compared with a plain model that turns the builds around. On generated trials, a change of floor or payload, or a build that wasn't driven, is never a fall, and in short histories, a fault that's mended and then clearly comes back is found. In simulation, under 5% of histories with no change are cut, and under 5% with just a fall blame a build.
+- Which robots are bad, their order, their peers' rates and the caution. For drawn fleets, these are compared with a plain model in exact fractions, and the whole report with that of the file with the bad robots' rows at zero. On generated trials, a hard floor, payload or build never makes a robot bad. In simulation, with one robot in twenty ten times as bad, over 40% of histories blame a build without the option, and under 5% with it. With like robots, under 5% have one set aside.
+- That without `--robot-column`, a column of robots changes nothing.
 - Which condition the next trial is under, that it's long enough, and that it adds no build without need. Following the advice in simulation finds the build of a threefold rise at least 95 times in 100.
 - The report's text, the choice of the split that's shown, and that the command passes each step's answer to the next. For generated files, the verdict, the cuts, what's set aside and both tables are compared with the file's rows and with the scores. The line about the next trial is compared with the advice. The exit codes are tested on fixed files.
-- Size. A script checks the answers for a million trials, of 100,000 builds or 50,000 conditions, and with a fall. Timed by hand, 100,000 builds take about six seconds if they name suspects uncut, eight if a fall has to be looked for, and twelve with one cut.
+- Size. A script checks the answers for a million trials, of 100,000 builds or 50,000 conditions, with a fall, and of a thousand robots. Timed by hand, 100,000 builds take about six seconds if they name suspects uncut, eight if a fall has to be looked for, and twelve with one cut.
 
 ## What's checked as it runs
 - That the file's totals fit in exact numbers, as it's read.
