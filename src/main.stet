@@ -35,13 +35,18 @@ fn read_input(file: cli.File?) -> List<u8> {
   io.reader_or_stdin(file?.path()).read_all() catch e { fail Failure.read_failed("{e}") }
 }
 
-fn run(options: Options) {
+// This is apart from `run` so that the file and its rows are freed before the scoring starts.
+fn read_history(options: Options) -> History {
   input = read_input(options.file)
   rows = trials.read(trials.decode(input), options.robot_column) catch e {
     fail Failure.bad_trials(e.message())
   }
 
-  past = History(rows, options.trial_words) catch e { fail Failure.bad_trials(e.message) }
+  History(rows, options.trial_words) catch e { fail Failure.bad_trials(e.message) }
+}
+
+fn run(options: Options) {
+  past = read_history(options)
   has_robots = options.robot_column is not none
   screening = if has_robots { Screening(past.runs) } else { Screening { kept: past.runs } }
   division = Division(screening.kept, past.builds.size)

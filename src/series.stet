@@ -143,14 +143,15 @@ pub fn by_condition(runs: [Run]) -> List<Series> {
   prove driven.sum(run => run.tally.faults) == runs.sum(run => run.tally.faults)
 
   var all = List<Series>()
-  for condition, group in groups {
-    invariant every series in all { not _rest.has(series.condition) }
+  spec entries = groups.entry_list()
+  for condition, group in take groups {
+    invariant every at, series in all { at < entries.size and series.condition == entries[at].key }
     invariant every series in all { all.count(other => other.condition == series.condition) == 1 }
-    invariant all.size <= groups.size
+    invariant all.size <= entries.size
     invariant all.sum(series => series.total.hours.units)
-      == groups.entry_list()[..all.size].sum(entry => entry.value.sum(run => run.tally.hours.units))
+      == entries[..all.size].sum(entry => entry.value.sum(run => run.tally.hours.units))
     invariant all.sum(series => series.total.faults)
-      == groups.entry_list()[..all.size].sum(entry => entry.value.sum(run => run.tally.faults))
+      == entries[..all.size].sum(entry => entry.value.sum(run => run.tally.faults))
 
     all.push(Series(condition, group))
   }
