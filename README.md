@@ -91,7 +91,7 @@ This rule has limits:
 - **A robot is judged on its whole history.** A long good record can hide a wheel that wore lately, and a bad robot's good hours are set aside with the rest.
 - **A robot that's only twice as bad is usually missed,** however long it drives, and can still get a build blamed.
 - **Odds that are within rounding of the bar** are worked out exactly if the robot's shared groups have at most 10,000 faults. With more, that robot isn't taken as bad.
-- **Each round judges every robot again.** A million rows of a thousand robots took 2 to 6 seconds, and 7 when made to need a thousand rounds.
+- **Each round judges every robot again.** A million rows of a thousand robots took 2 to 9 seconds, and 7 to 11 when made to need a thousand rounds.
 
 ## Limits
 The examples here are faults in 100 hours of each build.
