@@ -1,8 +1,7 @@
 # Notes
 
 ## Open questions
-- Which way does a half go in "to the nearest tenth"? It goes up, so peers' rates that give 0.25 faults print as 0.3.
-- For the caution, does "the most faults among those counted in the last table's After column" count just the faults in that column? It's taken to, so a robot's faults before the split, or under a condition that's left out, don't count.
+- Should "Set aside: …, as asked" include what bad robots drove on those builds? The ticket for `--since` asks for "all the hours and faults that the file has for those builds", but a bad robot's line already has all of its driving, so that would count it twice, against rule 8. The rule is kept, and the brackets leave out bad robots' driving, as the other "Set aside" lines do.
 
 ## Rules that must always hold
 1. Builds are never compared across different floors or payloads.
@@ -11,16 +10,20 @@
 4. A trial build comes before its final release, and build 10 comes after build 9.
 5. The span of suspects is the narrowest that the evidence supports, and nobody is blamed without that evidence.
 6. No row is dropped or rounded in silence. A row that can't be used stops the run, and is named.
-7. A file that names suspects without being cut, once any bad robots are set aside, isn't cut.
+7. A file that names suspects without being cut, once any bad robots and any builds before `--since` are set aside, isn't cut.
 8. Every hour and fault of the file is counted once: under a bad robot, in the stretch that's reported, or in one that's set aside.
 9. A change of floor or payload, or a build that wasn't driven, is never taken for a fall.
 10. A robot is only ever compared with others on the same build, floor and payload.
 11. Without `--robot-column`, a column of robots is ignored like any other.
+12. No build before the one that `--since` names is ever a suspect, or part of the next trial.
 
 ## Other rules
 - Builds, floors, payloads and robots are matched by their exact spelling, after spaces at either end are trimmed. So `300kg` and `300 kg` are never compared, and an invisible character, such as a zero-width space, makes another name.
 - Column names and trial words can be in either case. Each of the five columns has to be there once, as does the column of robots if one is named, but others can share a name.
 - The NAME of `--robot-column` is trimmed like a heading, and only its letters from a to z match in either case. Messages call the column by that name, in lower case.
+- The faults that a bad robot's peers' rates give are rounded to the nearest tenth, and a half goes up, so 0.25 prints as 0.3.
+- The BUILD of `--since` is trimmed like a label, and messages name it that way. A file that can't be used is refused for that, whatever BUILD is. The newest build is refused as the newest, even if it has no driving either.
+- The builds before BUILD get their line even if nobody drove them, with 0 h and 0 faults.
 - A trial word counts if it's a whole word that follows a digit or a separator, which is a space or any punctuation or symbol but `+`. Separators beside a trial word, or at the end of a trial build's label, don't affect the order.
 - A trial word before a label's first digit is part of the product's name, as in `amr-test-2.4`, unless what's before it is a build in the file. So `orion-rc1` is a trial of `orion` if `orion` has a row.
 - After the first digit, a trial word counts even in the middle of a label. So `amr2-dev-1.2` is a trial of `amr2`, and comes before `amr2-1.0`.
