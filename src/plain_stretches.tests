@@ -27,6 +27,8 @@ fn PlainStretch.part(self, from: Size, to: Size) -> PlainStretch {
   PlainStretch { first: @first + from, size: to - from, runs }
 }
 
+pub fn PlainStretch.since(self, start: Size) -> PlainStretch { @part(start, @size) }
+
 pub fn PlainStretch.cut_up(self) -> List<PlainStretch> {
   if @has_suspects() { return [self] }
   cut = @fall() else return [self]

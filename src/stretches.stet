@@ -10,7 +10,8 @@ import ./tally { Tally }
 pub data Stretch { span: Span, total: Tally, has_suspects: Bool, has_two_driven: Bool }
 
 pub data Division {
-  stretches: List<Stretch>,  // oldest first, and just one if the report covers every build
+  before_start: Tally,       // of the builds before the first stretch, which aren't scored
+  stretches: List<Stretch>,  // oldest first, and just one if the report lists no cuts
   reported: Size,            // a position in `stretches`
   finding: Finding,          // of the reported stretch alone, whose oldest build it numbers 0
 }
@@ -67,8 +68,7 @@ fn cut_in_two(runs: [Run], span: Span, cut: Size) -> List<Piece> {
 // Makes `first_cut`, and goes on until every stretch stays whole. It doesn't recurse, since the
 // file decides how deep the cuts go.
 fn cut_up(runs: [Run], all_builds: Span, first_cut: Size) -> List<Stretch> {
-  require all_builds.first == 0
-  claim result.size >= 2 and cover(result, all_builds.last + 1)
+  claim result.size >= 2 and cover(result, all_builds.first, all_builds.last + 1)
   claim every stretch in result {
     stretch.has_suspects
       == (stretch.span.size() > 1 and Piece(runs, stretch.span).finding().suspects is not none)
@@ -80,6 +80,7 @@ fn cut_up(runs: [Run], all_builds: Span, first_cut: Size) -> List<Stretch> {
   while pending.pop() is some(piece) {
     invariant cover(
       done,
+      all_builds.first,
       if pending.is_empty() { all_builds.last + 1 } else { pending[pending.size - 1].span.first },
     )
     invariant every at, each in pending {
@@ -111,20 +112,34 @@ fn choose_reported(stretches: [Stretch]) -> Size? {
     else stretches.find_last_where(stretch => stretch.has_two_driven)
 }
 
-pub fn Division.new(runs: [Run], build_count: Size) -> Division {
-  require build_count >= 2 and runs.all(run => run.build < build_count)
+// Weighs the builds from `start` on, with no cuts. If that's all of them, no run has to be copied.
+fn finding_from(runs: [Run], build_count: Size, start: Size) -> Finding {
+  if start == 0 { return Finding(runs, build_count) }
+  Piece(runs, Span { first: start, last: build_count - 1 }).finding()
+}
+
+// Sets aside the builds before `start`, and divides the rest.
+pub fn Division.new(runs: [Run], build_count: Size, start: Size = 0) -> Division {
+  require build_count - start >= 2 and runs.all(run => run.build < build_count)
 
   spec shown = result.stretches[result.reported]
   claim result.reported < result.stretches.size
 
-  // **Everything is counted once.** Each build is in one stretch, whose total is that of its runs.
-  claim cover(result.stretches, build_count)
-  claim hold_all_of(result.stretches, runs)
+  // **Everything is counted once.** Each build is before the start or in one stretch, and each
+  // total is that of its builds' runs.
+  claim cover(result.stretches, start, build_count)
+  claim hold_all_of(result.before_start, result.stretches, runs)
+  claim series.is_total(result.before_start, runs.filter(run => run.build < start))
   claim every stretch in result.stretches { sums_up(stretch, runs_in(runs, stretch.span)) }
 
-  // **A file that names suspects isn't cut,** and one that isn't cut is weighed whole.
-  claim if Finding(runs, build_count).suspects is not none { result.stretches.size == 1 }
-  claim if result.stretches.size == 1 { identical(result.finding, Finding(runs, build_count)) }
+  // **Builds that name suspects aren't cut,** and if they aren't cut, they're weighed whole.
+  claim if finding_from(runs, build_count, start).suspects is not none {
+    result.stretches.size == 1
+  }
+
+  claim if result.stretches.size == 1 {
+    identical(result.finding, finding_from(runs, build_count, start))
+  }
 
   // The finding has the reported stretch's builds, each with its own hours and faults.
   claim series.hold_all_of(result.finding.series, runs_in(runs, shown.span))
@@ -142,21 +157,25 @@ pub fn Division.new(runs: [Run], build_count: Size) -> Division {
       and not result.stretches[result.reported + 1..].any(stretch => stretch.has_two_driven)
   }
 
-  all_builds = Span { first: 0, last: build_count - 1 }
-  prove runs_in(runs, all_builds) == runs
-  uncut = Finding(runs, build_count)
+  before_start = series.total_of(runs.filter(run => run.build < start))
+  rest = Span { first: start, last: build_count - 1 }
+  uncut = finding_from(runs, build_count, start)
   if find_cut(uncut) is some(cut) {
-    stretches = cut_up(runs, all_builds, cut)
-    proof totals_add_up(runs, stretches, build_count)
+    stretches = cut_up(runs, rest, start + cut)
+    proof totals_add_up(runs, before_start, stretches, start, build_count)
     proof filter_all(runs, run => run.build < build_count)
     if choose_reported(stretches) is some(reported) {
       finding = Piece(runs, stretches[reported].span).finding()
-      return Division { stretches, reported, finding }
+      return Division { before_start, stretches, reported, finding }
     }
   }
 
-  whole = Stretch(all_builds, runs, uncut.suspects is not none)
-  Division { stretches: [whole], reported: 0, finding: uncut }
+  whole = Stretch(
+    rest,
+    if start == 0 { runs } else { Piece(runs, rest).runs },
+    uncut.suspects is not none,
+  )
+  Division { before_start, stretches: [whole], reported: 0, finding: uncut }
 }
 
 // The rest of this file has the claims' terms, and their lemmas.
@@ -165,20 +184,22 @@ spec fn runs_in(runs: [Run], span: Span) -> List<Run> {
   runs.filter(run => span.first <= run.build <= span.last)
 }
 
-// The stretches hold each of the first `build_count` builds once, in order.
-spec fn cover(stretches: [Stretch], build_count: Int) -> Bool {
-  if stretches.is_empty() { return build_count == 0 }
-  stretches[0].span.first == 0
-    and stretches[stretches.size - 1].span.last == build_count - 1
+// The stretches hold each build in `start..end` once, in order.
+spec fn cover(stretches: [Stretch], start: Int, end: Int) -> Bool {
+  if stretches.is_empty() { return end == start }
+  stretches[0].span.first == start
+    and stretches[stretches.size - 1].span.last == end - 1
     and stretches.all(stretch => stretch.span.first <= stretch.span.last)
     and every at in 1..stretches.size {
       stretches[at].span.first == stretches[at - 1].span.last + 1
     }
 }
 
-spec fn hold_all_of(stretches: [Stretch], runs: [Run]) -> Bool {
-  stretches.sum(stretch => stretch.total.hours.units) == runs.sum(run => run.tally.hours.units)
-    and stretches.sum(stretch => stretch.total.faults) == runs.sum(run => run.tally.faults)
+spec fn hold_all_of(before_start: Tally, stretches: [Stretch], runs: [Run]) -> Bool {
+  before_start.hours.units + stretches.sum(stretch => stretch.total.hours.units)
+      == runs.sum(run => run.tally.hours.units)
+    and before_start.faults + stretches.sum(stretch => stretch.total.faults)
+      == runs.sum(run => run.tally.faults)
 }
 
 spec fn drives_two_builds(runs: [Run]) -> Bool {
@@ -208,13 +229,20 @@ proof fn span_adds_its_runs(runs: [Run], span: Span, amount: fn(Run) -> Int) {
     == runs.filter(run => run.build < span.first).sum(amount) + runs_in(runs, span).sum(amount)
 }
 
-proof fn totals_add_up(runs: [Run], stretches: [Stretch], build_count: Int) {
-  require cover(stretches, build_count)
+proof fn totals_add_up(
+  runs: [Run],
+  before_start: Tally,
+  stretches: [Stretch],
+  start: Int,
+  end: Int,
+) {
+  require cover(stretches, start, end)
+  require series.is_total(before_start, runs.filter(run => run.build < start))
   require every stretch in stretches { series.is_total(stretch.total, runs_in(runs, stretch.span)) }
-  claim hold_all_of(stretches, runs.filter(run => run.build < build_count))
+  claim hold_all_of(before_start, stretches, runs.filter(run => run.build < end))
 
   if stretches.last() is some(newest) {
-    totals_add_up(runs, stretches[..stretches.size - 1], newest.span.first)
+    totals_add_up(runs, before_start, stretches[..stretches.size - 1], start, newest.span.first)
     span_adds_its_runs(runs, newest.span, run => run.tally.hours.units)
     span_adds_its_runs(runs, newest.span, run => run.tally.faults)
   }

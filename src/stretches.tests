@@ -19,24 +19,41 @@ fn falling_history(edit rng: random.Rng, count: Size) -> List<Run> {
   runs
 }
 
+// Returns how many stretches there are.
+fn expect_plain_division(runs: [Run], count: Size, start: Size) -> Size {
+  whole = PlainStretch { first: 0, size: count, runs }.since(start)
+  shown = whole.reported()
+  expected: List<PlainStretch> = if shown.size == whole.size { [whole] } else { whole.cut_up() }
+
+  division = Division(runs, count, start)
+  expect division.stretches.map(one => (one.span.first, one.span.size(), one.has_suspects))
+    == expected.map(one => (one.first, Int(one.size), one.has_suspects()))
+  expect division.stretches[division.reported].span.first == shown.first
+  expect division.finding == Finding(shown.runs, shown.size)
+  expected.size
+}
+
 test "the stretches, and the one that's reported, match a plain model's" {
   var rng = random.new(1), most_stretches = 0
   for _ in 0..150 {
     count = rng.between(2, 20)
     runs = falling_history(edit rng, count)
-    whole = PlainStretch { first: 0, size: count, runs }
-    shown = whole.reported()
-    expected: List<PlainStretch> = if shown.size == count { [whole] } else { whole.cut_up() }
-
-    division = Division(runs, count)
-    expect division.stretches.map(one => (one.span.first, one.span.size(), one.has_suspects))
-      == expected.map(one => (one.first, Int(one.size), one.has_suspects()))
-    expect division.stretches[division.reported].span.first == shown.first
-    expect division.finding == Finding(shown.runs, shown.size)
-    most_stretches = max(most_stretches, expected.size)
+    most_stretches = max(most_stretches, expect_plain_division(runs, count, 0))
   }
 
   expect most_stretches >= 6
+}
+
+test "the builds from a later start are divided as if there were no others" {
+  var rng = random.new(4), most_stretches = 0
+  for _ in 0..150 {
+    count = rng.between(3, 20)
+    runs = falling_history(edit rng, count)
+    start = rng.between(1, count - 2)
+    most_stretches = max(most_stretches, expect_plain_division(runs, count, start))
+  }
+
+  expect most_stretches >= 4
 }
 
 test "a build that wasn't driven doesn't make a stretch worth reporting" {
