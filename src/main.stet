@@ -1,14 +1,16 @@
-// whichbuild [--trial-suffix WORD]... [--robot-column NAME] [FILE]
+// whichbuild [--trial-suffix WORD]... [--robot-column NAME] [--since BUILD] [FILE]
 //
 // Reads field trials, and reports where in a series of firmware builds a fault became more common.
 import cli
 import io
 import system
+import unicode
 import ./advice
 import ./caution
 import ./history { History }
 import ./report
 import ./robots { Screening }
+import ./since
 import ./stretches { Division }
 import ./trials
 
@@ -17,6 +19,7 @@ data Options {
   file: cli.File?,             // CSV with the columns build, floor, payload, hours and faults
   trial_words: List<Word>,     // another word that marks a trial build, as rc does in 2.4-rc1
   robot_column: RobotColumn?,  // the column of robots, to tell a bad robot from a bad build
+  since: Label?,               // the build to start from, setting aside the older ones
 }
 
 type Word = Text
@@ -25,8 +28,13 @@ type Word = Text
 type RobotColumn = Text
   where trials.can_name_robot_column(it), "can't be blank, or one of the five usual columns"
 
+type Label = Text where not unicode.trim(it).is_empty(), "can't be blank"
+
 Options is cli.Cli {
-  file as "FILE", trial_words as "--trial-suffix WORD", robot_column as "--robot-column NAME"
+  file as "FILE",
+  trial_words as "--trial-suffix WORD",
+  robot_column as "--robot-column NAME",
+  since as "--since BUILD"
 }
 
 type Failure = bad_trials(Text) | read_failed(Text) | write_failed(Text)
@@ -45,11 +53,20 @@ fn read_history(options: Options) -> History {
   History(rows, options.trial_words) catch e { fail Failure.bad_trials(e.message) }
 }
 
+fn choose_start(options: Options, builds: [Text], screening: Screening) -> Size {
+  given = options.since else return 0
+  label = unicode.trim(given)
+  since.find_start(label, builds, screening.kept) catch e {
+    fail Failure.bad_trials("can't start from {label}: {e.reason}")
+  }
+}
+
 fn run(options: Options) {
   past = read_history(options)
   has_robots = options.robot_column is not none
   screening = if has_robots { Screening(past.runs) } else { Screening { kept: past.runs } }
-  division = Division(screening.kept, past.builds.size)
+  start = choose_start(options, past.builds, screening)
+  division = Division(screening.kept, past.builds.size, start)
   rests_on = if has_robots { caution.robot_behind_suspects(division.finding) } else { none }
   next = advice.next_trial(division.finding)
   text = report.write(past.builds, screening, division, rests_on, next)

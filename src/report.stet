@@ -6,7 +6,7 @@ import ./findings { Build, Finding, confidence_percent }
 import ./odds
 import ./robots { BadRobot, Screening }
 import ./spans { Span }
-import ./stretches { Division, Stretch }
+import ./stretches { Division }
 import ./tally { Hours, Tally }
 import ./trials { Condition }
 
@@ -137,16 +137,17 @@ fn split_table(label: Str, account: Account) -> Text {
   "The split just before {label} scores highest:\n{grid}{left_out}"
 }
 
-fn set_aside_text(all_labels: [Text], stretch: Stretch) -> Text {
-  oldest = all_labels[stretch.span.first]
-  builds = if stretch.span.size() == 1 {
-    oldest
-  } else {
-    "{oldest} to {all_labels[stretch.span.last]}"
-  }
+fn set_aside_text(all_labels: [Text], span: Span, total: Tally, remark: Str) -> Text {
+  oldest = all_labels[span.first]
+  builds = if span.size() == 1 { oldest } else { "{oldest} to {all_labels[span.last]}" }
+  "Set aside: {builds} ({tally_text(total)}){remark}\n"
+}
 
-  remark = if stretch.has_suspects { ", which has suspects too" } else { "" }
-  "Set aside: {builds} ({tally_text(stretch.total)}){remark}\n"
+fn before_start_text(all_labels: [Text], division: Division) -> Text {
+  start = division.stretches[0].span.first
+  if start == 0 { return "" }
+  older = Span { first: 0, last: start - 1 }
+  set_aside_text(all_labels, older, division.before_start, ", as asked")
 }
 
 fn cuts_text(all_labels: [Text], division: Division) -> Text {
@@ -155,7 +156,9 @@ fn cuts_text(all_labels: [Text], division: Division) -> Text {
 
   var text = "Cut before {list_text(cuts)}, where the fault became less common\n"
   for at, stretch in division.stretches {
-    if at != division.reported { text.add(set_aside_text(all_labels, stretch)) }
+    if at == division.reported { continue }
+    remark = if stretch.has_suspects { ", which has suspects too" } else { "" }
+    text.add(set_aside_text(all_labels, stretch.span, stretch.total, remark))
   }
 
   text
@@ -188,6 +191,7 @@ pub fn write(
   without = without_text(robot_names)
   summary = "{verdict(labels, finding)}Next trial: {next_trial_text(labels, next)}{without}\n"
     + robot_lines.join("")
+    + before_start_text(all_labels, division)
   builds = build_table(labels, finding, at => screening.builds_driven_by_bad.has(span.first + at))
   "{summary}{cuts_text(all_labels, division)}\n{builds}\n{split}"
 }
