@@ -933,7 +933,7 @@ fn expect_split(lines: [Text], labels: [Text], runs: [Run], finding: Finding) {
 }
 
 fn plain_cut_lines(all: [PlainStretch], shown: PlainStretch) -> List<Text> {
-  if shown.size == build_count { return [] }
+  if shown.size == all.sum(one => one.size) { return [] }
 
   var cuts: Text = names[all[1].first]
   for at in 2..all.size {
@@ -954,15 +954,29 @@ fn plain_cut_lines(all: [PlainStretch], shown: PlainStretch) -> List<Text> {
   lines
 }
 
-fn expect_report(runs: [Run]) {
-  [summary, builds, split] = report_of(runs) else panic("a report has three parts")
-  whole = PlainStretch { first: 0, size: build_count, runs }
+fn since_option(start: Size) -> Text {
+  if start == 0 { "" } else { "--since {names[start]}" }
+}
+
+fn plain_asked_lines(runs: [Run], start: Size) -> List<Text> {
+  if start == 0 { return [] }
+
+  older = runs.filter(run => run.build < start)
+  end: Text = if start > 1 { " to {names[start - 1]}" } else { "" }
+  counts = "{hours(older)} h, {faults(older).with_noun("fault", "faults")}"
+  ["Set aside: {names[0]}{end} ({counts}), as asked"]
+}
+
+fn expect_report(runs: [Run], start: Size = 0) {
+  [summary, builds, split] =
+    report_of(runs, since_option(start)) else panic("a report has three parts")
+  whole = PlainStretch { first: 0, size: build_count, runs }.since(start)
   shown = whole.reported()
   labels = names[shown.first..shown.first + shown.size]
   finding = Finding(shown.runs, shown.size)
   expect_verdict(summary[0], labels, finding)
   expect_next_trial(summary[1], labels, advice.next_trial(finding))
-  expect summary[2..] == plain_cut_lines(whole.cut_up(), shown)
+  expect summary[2..] == plain_asked_lines(runs, start) + plain_cut_lines(whole.cut_up(), shown)
   expect_builds(builds, labels, shown.runs, finding, named_suspects(summary[0], labels))
   expect_split(split, labels, shown.runs, finding)
 }
@@ -987,8 +1001,24 @@ test "the printed report agrees with the rows of a file with falls" (
   with_tool(() => expect_report(falling + runs_of(extra[..each(0, 1, 2)])))
 }
 
-// Starts from the report that the file gets without the option, once its bad robots' rows are zero.
-fn plain_robot_report(runs: [Run]) -> List<List<Text>> {
+fn is_driven_from(runs: [Run], start: Size) -> Bool {
+  runs.any(run => run.build >= start and run.tally.hours > 0)
+}
+
+type LaterStart = Int where 1 <= it < build_count - 1
+
+test "the printed report from a later start agrees with the file's rows" (
+  samples: FewSamples,
+  start: LaterStart,
+) with scenarios {
+  runs = runs_of(samples)
+  if not is_driven_from(runs, start) { return }
+  with_tool(() => expect_report(runs, start))
+}
+
+// Starts from the report that the file gets with no column of robots named, once its bad robots'
+// rows are zero.
+fn plain_robot_report(runs: [Run], start: Size = 0) -> List<List<Text>> {
   var robot_names = List<Text>(), lines = List<Text>()
   for bad in plain_robots.bad_robots(runs) {
     own = plain_robots.runs_by(runs, bad.name)
@@ -1001,13 +1031,13 @@ fn plain_robot_report(runs: [Run]) -> List<List<Text>> {
   }
 
   kept = plain_robots.zeroed(runs, robot_names)
-  shown = PlainStretch { first: 0, size: build_count, runs: kept }.reported()
+  shown = PlainStretch { first: 0, size: build_count, runs: kept }.since(start).reported()
   if plain_robots.caution(shown) is some(name) {
     robot_names.push(name)
     lines.push("Caution: without robot {name}, these builds would have no suspects")
   }
 
-  var report = report_of(kept)
+  var report = report_of(kept, since_option(start))
   report[0][1] += match robot_names {
     [] => ""
     [only] => ", without robot {only}"
@@ -1042,4 +1072,26 @@ test "the report on a fleet is that of the file without its bad robots' driving"
   })
 
   expect cautions_with_cuts > 0 and emptied_with_cuts > 0
+}
+
+test "from a later start, a fleet has the whole file's bad robots and its own caution"
+    with scenarios {
+  var rng = random.new(5), cautions = 0, cuts = 0, bad_before_start = 0
+  with_tool(() => {
+    for _ in 0..100 {
+      (runs, start) = (samples.fleet_history(edit rng), rng.between(1, build_count - 2))
+      bad = plain_robots.bad_robots(runs).map(robot => robot.name)
+      if not is_driven_from(plain_robots.zeroed(runs, bad), start) { continue }
+
+      report = report_of(runs, "--robot-column robot {since_option(start)}")
+      expect report == plain_robot_report(runs, start)
+      cautions += report[0].count(line => line.starts_with("Caution"))
+      cuts += report[0].count(line => line.starts_with("Cut before"))
+      bad_before_start += runs.count(
+        run => run.build < start and run.tally.faults > 0 and bad.has(run.robot)
+      )
+    }
+  })
+
+  expect cautions > 0 and cuts > 0 and bad_before_start > 0
 }
