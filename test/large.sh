@@ -34,6 +34,12 @@ expect_line '^Suspect: 1.30617-rc1 ('
 expect_line '^Set aside: 1.0-rc1 to 1.14999 (3030000 h, 18,000,000 faults)$'
 expect_line '^Total .* 7070000 '
 
+trials 100000 10 61234 30000 | "$PROGRAM" --since 1.5000-rc1 > out
+expect_line '^Suspect: 1.30617-rc1 ('
+expect_line '^Set aside: 1.0-rc1 to 1.4999 (1010000 h, 6,000,000 faults), as asked$'
+expect_line '^Set aside: 1.5000-rc1 to 1.14999 (2020000 h, 12,000,000 faults)$'
+expect_line '^Total .* 7070000 '
+
 # Writes trials of a thousand robots on 998 builds, with faults four times as common from build 600
 # on. The first $1 robots are bad. Each of those has a floor that it shares with just the next, whose
 # own faults it hides, so that each takes a round of its own.
