@@ -114,6 +114,14 @@ fn choose_reported(stretches: [Stretch]) -> Size? {
 
 // Weighs the builds from `start` on, with no cuts. If that's all of them, no run has to be copied.
 fn finding_from(runs: [Run], build_count: Size, start: Size) -> Finding {
+  proved require start < build_count and every run in runs { run.build < build_count }
+
+  spec rest = Span { first: start, last: build_count - 1 }
+  claim if start == 0 { identical(result, Finding(runs, build_count)) }
+  claim has_own_driving(result, rest, runs_in(runs, rest))
+  claim series.hold_all_of(result.series, runs_in(runs, rest))
+
+  prove if start == 0 { runs_in(runs, rest) == runs }
   if start == 0 { return Finding(runs, build_count) }
   Piece(runs, Span { first: start, last: build_count - 1 }).finding()
 }
@@ -131,6 +139,11 @@ pub fn Division.new(runs: [Run], build_count: Size, start: Size = 0) -> Division
   claim hold_all_of(result.before_start, result.stretches, runs)
   claim series.is_total(result.before_start, runs.filter(run => run.build < start))
   claim every stretch in result.stretches { sums_up(stretch, runs_in(runs, stretch.span)) }
+
+  // **Older builds are never blamed or tried.** A report's builds are counted from the oldest of
+  // its stretch, so none is before the start. The start isn't a suspect either.
+  claim shown.span.first >= start
+  claim if result.finding.suspects is some(span) { shown.span.first + span.first > start }
 
   // **Builds that name suspects aren't cut,** and if they aren't cut, they're weighed whole.
   claim if finding_from(runs, build_count, start).suspects is not none {
@@ -157,24 +170,26 @@ pub fn Division.new(runs: [Run], build_count: Size, start: Size = 0) -> Division
       and not result.stretches[result.reported + 1..].any(stretch => stretch.has_two_driven)
   }
 
+  proof filter_all(runs, run => run.build < build_count)
   before_start = series.total_of(runs.filter(run => run.build < start))
   rest = Span { first: start, last: build_count - 1 }
   uncut = finding_from(runs, build_count, start)
   if find_cut(uncut) is some(cut) {
     stretches = cut_up(runs, rest, start + cut)
     proof totals_add_up(runs, before_start, stretches, start, build_count)
-    proof filter_all(runs, run => run.build < build_count)
     if choose_reported(stretches) is some(reported) {
       finding = Piece(runs, stretches[reported].span).finding()
       return Division { before_start, stretches, reported, finding }
     }
   }
 
+  prove if start == 0 { runs_in(runs, rest) == runs }
   whole = Stretch(
     rest,
     if start == 0 { runs } else { Piece(runs, rest).runs },
     uncut.suspects is not none,
   )
+  proof totals_add_up(runs, before_start, [whole], start, build_count)
   Division { before_start, stretches: [whole], reported: 0, finding: uncut }
 }
 
