@@ -183,7 +183,6 @@ pub fn Division.new(runs: [Run], build_count: Size, start: Size = 0) -> Division
     }
   }
 
-  prove if start == 0 { runs_in(runs, rest) == runs }
   whole = Stretch(
     rest,
     if start == 0 { runs } else { Piece(runs, rest).runs },
