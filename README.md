@@ -61,7 +61,7 @@ A report on one stretch accounts for the others after "Next trial":
     Set aside: 1.1 to 1.3 (300 h, 1,600 faults), which has suspects too
     Set aside: 1.6 (100 h, 1 fault)
 
-For the suspects of a stretch that was set aside, run it on just those builds' rows.
+For the suspects of a stretch that was set aside, give its oldest build to `--since`, and leave out the rows of the builds after it.
 
 ## Telling a bad robot from a bad build
 One robot with a worn wheel can get a build blamed. If the file says which robot drove each trial, name that column:
@@ -93,10 +93,25 @@ This rule has limits:
 - **Odds that are within rounding of the bar** are worked out exactly if the robot's shared groups have at most 10,000 faults. With more, that robot isn't taken as bad.
 - **Each round judges every robot again.** A million rows of a thousand robots took 2 to 9 seconds, and 7 to 11 when made to need a thousand rounds.
 
+## Starting from a given build
+An old rise that's already understood can hide a newer one. To look past it, name the build to start from:
+
+    tmp/main --since 1.5 trials.csv
+
+That has to be a label in the file, spelled exactly, but it needn't have been driven. The whole file is still read, checked and ordered, and bad robots are still found in all of it.
+
+The older builds are set aside, and aren't scored. The rest start as one stretch, which is cut or left whole on its own trials, and they stand for the whole file in the rules for cuts. The verdict, next trial, caution and tables come from them alone, so the build that you named is the oldest, and is never a suspect. This line follows any about robots, and comes before any cuts:
+
+    Set aside: 1.1 to 1.4 (400 h, 84 faults), as asked
+
+The brackets hold those builds' hours and faults under all conditions. A bad robot's are left out, since its own line counts them.
+
+Naming the file's oldest build changes nothing. It exits with 1 if the build isn't in the file, if it's the newest, or if there's no driving from it on but that of bad robots. A blank one is a wrong option.
+
 ## Limits
 The examples here are faults in 100 hours of each build.
 
-- **One rise is named in a stretch,** though its size may differ between conditions. A stretch that names suspects isn't cut, so 2, 2, 40, 40, 2, 2, 40, 40 blames the third build, and says nothing of the seventh. To look for another rise, run it on the builds from the last suspect on, or on those before the first.
+- **One rise is named in a stretch,** though its size may differ between conditions. A stretch that names suspects isn't cut, so 2, 2, 40, 40, 2, 2, 40, 40 blames the third build, and says nothing of the seventh. To look for a newer rise, start from the last suspect: if those builds are 1.1 to 1.8, `--since 1.3` blames 1.7. For an older one, run it on the builds before the first suspect.
 - **A short dip can be missed.** A fall is judged on all of a stretch's driving on each side. One build with 2 faults, and five on each side with 40, shows neither a fall nor a rise.
 - **The report may not cover the newest builds.** A suspect's fault may since have been mended, and the next trial stays within the reported stretch.
 - **The chances take the cuts as certain,** though they come from the same trials. Each stretch is also another chance of a false alarm.
@@ -117,9 +132,13 @@ The proofs cover every input for which the program returns an answer. That it do
 
 From here on, the file and its trials mean those that were kept.
 
+**The start.** These stop at the builds' places in the order: trimming the label, and printing the right ones, is only tested.
+- The build of `--since` is accepted just when it's in the file, isn't the newest, and there's driving time from it on.
+- The stretch that's reported has no build before it, and every suspect comes after it.
+
 **The stretches.** These take the cuts as given: whether and where there's a fall is only tested.
-- Each build is in just one stretch. A stretch's hours and faults are the sums of its trials, and together the stretches have every hour and fault of the file.
-- A file that names suspects as a whole isn't cut. One that isn't cut gets the whole file's scores and suspects.
+- Each build is before the start or in just one stretch. The hours and faults before the start, and those of each stretch, are the sums of their trials, and together they're every hour and fault of the file.
+- If the builds from the start on name suspects as a whole, they aren't cut. Without `--since`, a file that isn't cut gets the whole file's scores and suspects.
 - When one stretch of several is reported, it's the newest that names suspects, or if none does, the newest with two driven builds. It's weighed with just its own builds, each with its own hours and faults.
 
 The sums and the suspects below are those of the stretch that's reported, and "oldest" and "newest" mean within it.
@@ -146,9 +165,10 @@ The sums and the suspects below are those of the stretch that's reported, and "o
 - The falls and the cuts, which are compared with a plain model that turns the builds around. On generated trials, a change of floor or payload, or a build that wasn't driven, is never a fall, and in short histories, a fault that's mended and then clearly comes back is found. In simulation, under 5% of histories with no change are cut, and under 5% with just a fall blame a build.
 - Which robots are bad, their order, their peers' rates and the caution. For drawn fleets, these are compared with a plain model in exact fractions, and the whole report with that of the file with the bad robots' rows at zero. On generated trials, a hard floor, payload or build never makes a robot bad. In simulation, with one robot in twenty ten times as bad, over 40% of histories blame a build without the option, and under 5% with it. With like robots, under 5% have one set aside.
 - That without `--robot-column`, a column of robots changes nothing.
+- That with `--since`, the scores, cuts, caution and next trial are those of the builds from the start on, and the bad robots those of the whole file. Whole reports on generated files and drawn fleets are compared with the plain models.
 - Which condition the next trial is under, that it's long enough, and that it adds no build without need. Following the advice in simulation finds the build of a threefold rise at least 95 times in 100.
 - The report's text, the choice of the split that's shown, and that the command passes each step's answer to the next. For generated files, the verdict, the cuts, what's set aside and both tables are compared with the file's rows and with the scores. The line about the next trial is compared with the advice. The exit codes are tested on fixed files.
-- Size. A script checks the answers for a million trials, of 100,000 builds or 50,000 conditions, with a fall, and of a thousand robots. Timed by hand, 100,000 builds take about six seconds if they name suspects uncut, eight if a fall has to be looked for, and twelve with one cut.
+- Size. A script checks the answers for a million trials, of 100,000 builds or 50,000 conditions, with a fall, from a later start, and of a thousand robots. Timed by hand, 100,000 builds take about six seconds if they name suspects uncut, eight if a fall has to be looked for, and twelve with one cut.
 
 ## What's checked as it runs
 - That the file's totals fit in exact numbers, as it's read.
