@@ -119,44 +119,53 @@ The examples here are faults in 100 hours of each build.
 - **Each cut has its parts scored again.** A million trials with 256 cuts took 33 seconds. At worst, each cut takes off only a build or two, and the time grows with the square of their number: 4,000 builds with 2,000 cuts took 11 seconds.
 
 ## What's proved
-The proofs cover every input for which the program returns an answer. That it doesn't crash is only tested.
+The proofs cover every input for which the program returns an answer. These gaps apply to all of them, and are only tested:
+- That the program doesn't crash, and that it prints what it worked out.
+- The scores and chances, and so also that the scoring keeps floors and payloads apart. It isn't proved that the right build is blamed.
 
-**The rows.** These stop at the cells: reading the header, and the cells' names and numbers, is only tested.
-- If a file is accepted, it was read to its end, and there are as many trials as the CSV reader found rows.
-- Trials that were read are refused just when they have fewer than two builds or no driving time.
-- The builds are the trials' labels, each once. Each trial is kept, with its own build, condition, robot, hours and faults.
+A *condition* is one floor and payload.
 
-**The robots.** These take the odds as given: which robots reach the bar is only tested.
-- Each comparison is of a robot's hours and faults on one build, floor and payload with the sums of the other robots' there, leaving out those that an earlier round found. No group that it shares is missed.
-- A trial is kept just when its robot isn't listed as bad. A bad robot's hours and faults are the sums of its trials, and those plus the kept trials are every hour and fault of the file.
+**The rows.** Reading the header, and the names and numbers in the cells, is only tested.
+- No row is dropped. If a file is accepted, it was read to its end, and each CSV row became a trial.
+- Once its rows are read, a file is refused just when it has fewer than two builds or no driving time.
+- Each label is listed as one build. Each trial keeps its own build, condition, robot, hours and faults.
 
-From here on, the file and its trials mean those that were kept.
+**The order.** Once a label has been split into a release and a trial suffix, it compares as older than that release. Finding the suffix, the order among trial builds and the sorted list are only tested.
 
-**The start.** These stop at the builds' places in the order: trimming the label, and printing the right ones, is only tested.
-- The build of `--since` is accepted just when it's in the file, isn't the newest, and there's driving time from it on.
-- The stretch that's reported has no build before it, and every suspect comes after it.
+**The robots.** Which robots are bad is only tested.
+- A robot is only compared with others on the same build, floor and payload, leaving out those already found bad. Both sides are exact sums. That each group it shares counts just once is only tested.
+- A trial is set aside just when its robot is listed as bad. A bad robot's hours and faults are the sums of its trials. Those and the trials that are left make up every hour and fault of the file.
 
-**The stretches.** These take the cuts as given: whether and where there's a fall is only tested.
-- Each build is before the start or in just one stretch. The hours and faults before the start, and those of each stretch, are the sums of their trials, and together they're every hour and fault of the file.
+The rules below are about the trials that are left.
+
+**The start.** This is the build that `--since` names, or else the oldest. Trimming its label is only tested.
+- `--since` is accepted just when its build is in the file, isn't the newest, and there's driving time from it on.
+- The reported stretch has no build before the start, and every suspect comes after the start.
+
+**The stretches.** Whether and where there's a fall is only tested.
+- Each build is before the start or in just one stretch. Each of those parts has the sums of its own trials, and together they hold every hour and fault.
 - If the builds from the start on name suspects as a whole, they aren't cut. Without `--since`, a file that isn't cut gets the whole file's scores and suspects.
-- When one stretch of several is reported, it's the newest that names suspects, or if none does, the newest with two driven builds. It's weighed with just its own builds, each with its own hours and faults.
+- Of several stretches, the one reported is the newest that names suspects, or if none does, the newest with two driven builds.
+- The reported stretch has just its own builds, each with its own hours and faults. After a cut or a later start, that its trials still have their own floor, payload and robot is only tested.
 
-The sums and the suspects below are those of the stretch that's reported, and "oldest" and "newest" mean within it.
+The rules below are about the reported stretch, and "oldest" and "newest" mean within it.
 
-**The sums.** These stop at the numbers: printing them is only tested.
-- Each trial with driving time is filed under its own floor and payload, and no other. Every split is made from one such group.
-- A group has a split at a build just when it has driving time both before that build and from it on, and never has two. The two sides are the exact sums of the group's trials on each side.
-- In the last table, a group is used if it has such a split, and otherwise is left out, on the side where it was driven. Each row adds up across, the Total row is the sum of the others, and what's used plus what's left out is every hour and fault of the trials.
+**The sums.**
+- Each trial with driving time is counted under its own condition, and no other.
+- A condition has a split at a build just when it was driven both before that build and from it on. The two sides are the exact sums of that condition's trials.
+- The last table uses each condition that has such a split. It lists each other one as left out, on the side where it was driven.
+- In that table, each row adds up across, and the Total row is the sum of the others. What's used plus what's left out is every hour and fault of the stretch.
 - Each build's Hours and Faults are the sums of its trials.
 
-**The suspects.** These take each build's chance as given: working it out is only tested.
-- A build has evidence just when it was driven under a condition that has another build driven and a fault.
-- The suspects hold at least 95%, and no narrower span does without parting a build that has no evidence from the next. If there's such a span, suspects are named. Of two that are as narrow, it's the likelier, and then the older.
-- The build just before the suspects has evidence, and so was driven, unless it's the oldest. So has the last suspect, unless it's the newest.
-- With several suspects, the next trial is of one that divides their chance most evenly, and may add the build before the suspects and the last of them. With one, it's of that build and the one before, and with none, of the oldest and the newest. It's under a condition that's been driven, and lasts at least an hour, but no longer than that condition's hours so far, rounded up.
-- A trial to narrow the span has like driving to compare its suspect with. Under its condition, the builds before the span, and those from its end on, either have as many hours as that suspect will, or one of them is driven too.
+**The suspects.**
+- A build has evidence just when it was driven under a condition that has a fault and another driven build.
+- The suspects hold at least 95% of the chance. The build before them has evidence, unless it's the oldest, and so does the last of them, unless it's the newest. A build that wasn't driven never has evidence.
+- If any span meets that rule, the narrowest is named. Of two that are as narrow, it's the likelier, and then the older.
 
-**The order.** A label that's cut into its release's parts and then more compares as older than that release, whatever the C code answers. Cutting the labels, and the order that the sort gives, are only tested.
+**The next trial.** That it's under the best condition, and long enough, is only tested.
+- With no suspects, it drives the oldest and newest builds. With one, it drives that build and the one before.
+- With several, it drives a suspect that divides their chance most evenly. It also drives the build before the suspects, if the builds before them total fewer hours than that suspect will have. Likewise it drives the last suspect, if the builds from there on total fewer. Those hours are counted under the trial's condition.
+- It's under a condition that's been driven. It lasts at least an hour, and no longer than that condition's hours so far, rounded up.
 
 ## What's only tested
 - Reading the cells, on generated files that have to read back exactly, and naming a row that can't be used.
