@@ -53,3 +53,57 @@ Each of these was tried, follows the written rules, and could hurt a user. Count
 - Labels against glibc's own strverscmp, with trial words, dates and leading zeros.
 - Odd numbers, byte-order marks, line endings, quotes, blank rows, a repeated header, bad UTF-8, a link, a pipe, and the report fed back in.
 - A million rows of a thousand robots (2 seconds), 500,000 robots or conditions, 2,000 columns, 3 MB labels, and the largest totals.
+
+## 2027-01-07, at 319920b
+A second review of the same code, looking where the first didn't. One more bug was found. The two above are still open.
+
+### Bug 3: a build whose faults doubled is cleared, if the rise is steeper under other conditions
+    build,floor,payload,hours,faults
+    1.1,epoxy,empty,1000,50
+    1.2,epoxy,empty,1000,100
+    1.1,epoxy,half,1000,20
+    1.3,epoxy,half,1000,200
+    1.1,epoxy,full,1000,20
+    1.3,epoxy,full,1000,200
+    1.1,steel,empty,1000,20
+    1.3,steel,empty,1000,200
+    1.1,steel,half,1000,20
+    1.3,steel,half,1000,200
+    1.1,steel,full,1000,20
+    1.3,steel,full,1000,200
+    1.1,tile,empty,1000,20
+    1.3,tile,empty,1000,200
+    1.1,tile,half,1000,20
+    1.3,tile,half,1000,200
+    1.1,tile,full,1000,20
+    1.3,tile,full,1000,200
+
+There's just one rise, at 1.2. It doubles the faults on epoxy with no load, which is the only place where 1.2 was driven. Under the other eight conditions it's tenfold.
+
+**The right answer** is 1.2, or 1.2 to 1.3. The only trial of 1.2 shows it worse than 1.1, and no condition compares it with 1.3, so nothing clears it. SPEC.md asks for a span "that the evidence supports", as does rule 5 of NOTES.md, and README.md says that a rise's "size may differ between conditions".
+
+**The program** prints `Suspect: 1.3 (99.9% chance)`, and gives 1.2 `<0.1%`, with no warning. The first two rows alone give `Suspect: 1.2 (99.8% chance)`. With 1.2 listed as not driven, the whole file gives `Suspects: 1.2 to 1.3`. So a trial that shows 1.2 to be bad takes it off the suspects. Running the next trial that it asks for does move the blame to 1.2.
+
+It takes several conditions. With 20 and 40 faults in the first two rows, four others are enough, at 96.8%.
+
+### For the owner to decide
+Each of these was tried, follows the written rules, and could hurt a user. Counts are faults in 100 hours of each build, unless hours are given.
+
+- **strverscmp itself reverses some ordinary releases, with no warning.** `fw-2.4.1.bin` comes before `fw-2.4.bin`, and is blamed for its fault at 99.9%. Endings such as `_arm` and `.Final` are reversed too. `1.0` comes after `1.01` and `1.02`, so 2, 40 and 40 are reported as a fall, with no suspects.
+- **More trial builds go in the wrong order.** `orion-arm` is blamed for the fault of `orion-rc1-arm`, `2.4` for that of `rc-2.4`, and `2.4-beta-test2` for that of `2.4-beta1`.
+- **A file that's cut short in its last number is accepted.** With 2, 2 and 40, losing the last digit and the newline leaves no suspects, with no warning.
+- **The next trial can keep missing a rise that was since mended.** With 2, 2, 12, 2 and 2, eight trials in a row drove only the oldest and newest builds, for 21,000 hours in all, and never the third. About a third of simulated histories with a rise that might be mended still had no suspects after 40 trials.
+- **The next trial can be of builds that are known to be bad.** With 40, 40, 2 and a new build that's not driven, it drives the first two.
+- **A build can be cleared by floors where nothing is known to have risen.** In 1,000 hours each on epoxy, 1.1 has 20 faults and 1.3 has 400. If 1.1 and 1.2 each have 20 on eight other floors, 1.3 alone is blamed, at 95.2%, though 1.2 never drove on epoxy.
+- **A build that harms three robots in ten is cleared.** Those three go from 2 to 40 together, and the rest stay at 2. All three are called bad robots, and the next trial is to be run without them, so it can't show the fault.
+- **A wheel that wore lately gets a build blamed,** though with a caution. Five robots have 2 on each of 20 builds, except for one robot's 40 on the last. That build is blamed at 99.9%.
+- **With just one robot in the file,** 2 and 40 give a next trial that's to be run "without robot R1".
+- **Faults in bursts raise false alarms.** With five at a time and no rise, 30% of 2,000 histories of eight builds had suspects, as README.md warns.
+
+### What was tried
+- Following the printed next trial for up to 40 rounds, in 3,600 simulated histories with 1 to 30 conditions, where the rise reached all of them, reached one, or might be mended. None settled on a wrong build.
+- 8,000 histories with no noise, patchy driving, and one rise of two sizes. One, with 20 conditions, had suspects that missed the rise, so files like bug 3's are rare at random.
+- 4,000 with a fall on one floor, and a rise or another fall on a second. None blamed a wrong build, and shuffling the rows never changed a report.
+- Labels in the styles of semantic versions, Debian, Maven, file names and code names. Line numbers in errors, after blank lines and quoted line breaks. UTF-16, and wide or combining characters.
+- Repeated and empty arguments, closed streams, a full disk, and starting the program through a link, with no environment, or without main.foreign.
+- 100,000 builds on one processor (8 seconds), eight such runs at once, and one that was paused and resumed. A million rows that rise and fall at every build (7 seconds), and a slow decline with 108 cuts (8 seconds).
