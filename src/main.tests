@@ -6,6 +6,7 @@ import ./plain_robots
 import ./plain_stretches { PlainStretch }
 import ./samples { Place, Sample, build_count, names, runs_of }
 import ./series { Run }
+import ./tally { Hours }
 
 const header = "build,floor,payload,hours,faults\n"
 const example: [u8] = embed "../examples/trials.csv"
@@ -1214,4 +1215,50 @@ test "from a later start, a fleet has the whole file's bad robots and its own ca
   })
 
   expect cautions > 0 and cuts > 0 and bad_before_start > 0
+}
+
+// Draws a history with no noise, in which each floor has a few neighboring builds, and a rise of
+// its own size, at a build of its own. Some floors have several payloads that go the same way.
+fn uneven_rises(edit rng: random.Rng) -> List<Run> {
+  var runs = List<Run>()
+  for floor in 0..rng.between(2, 3) {
+    culprit = rng.between(1, build_count - 1)
+    (rise, payload_count) = ([2, 5, 10][rng.below(3)], [1, 1, 8][rng.below(3)])
+    for build in max(culprit - 2, 0)..min(culprit + 2, build_count) {
+      length = [0, 200, 1000, 1000][rng.below(4)]
+      count = length / 50 * if build < culprit { 1 } else { rise }
+      for payload in 0..payload_count {
+        condition = trials.Condition { floor: "hall{floor}", payload: "{payload}kg" }
+        runs.push(Run { ..samples.run(build, :epoxy_full, Hours(length), count), condition })
+      }
+    }
+  }
+
+  runs
+}
+
+fn has_a_rise(runs: [Run]) -> Bool {
+  runs.any(older => runs.any(newer => {
+    older.condition == newer.condition
+      and older.build < newer.build
+      and older.tally.faults * newer.tally.hours.units
+        < newer.tally.faults * older.tally.hours.units
+  }))
+}
+
+test "wherever rates rise, one of them rose among the suspects" with scenarios {
+  var rng = random.new(6), named = 0, wrong = 0
+  with_tool(() => {
+    for _ in 0..400 {
+      runs = uneven_rises(edit rng)
+      if not is_driven_from(runs, 0) { continue }
+
+      (first, last) = named_suspects(report_of(runs)[0][0], names) else continue
+      named += 1
+      if not has_a_rise(runs.filter(run => first - 1 <= run.build <= last)) { wrong += 1 }
+    }
+  })
+
+  expect named >= 300
+  expect wrong == 0
 }
