@@ -86,7 +86,7 @@ fn midpoint(finding: Finding, span: Span) -> Size {
 fn clearest(finding: Finding) -> (Int, Split)? {
   build = try finding.likeliest()
   var best: (Int, Split)? = none
-  var highest = if finding.suspects is none { 0.0 } else { -F64.infinity() }
+  var highest = if finding.narrowest is none { 0.0 } else { -F64.infinity() }
   for at, series in finding.series {
     split = series.split_at(build) else continue
     score = scores.of_split(split)
@@ -141,12 +141,12 @@ pub fn next_trial(finding: Finding) -> NextTrial {
 
   claim match result.plan {
     :look(older, newer) =>
-      finding.suspects is none and older == 0 and newer == finding.builds.size - 1
-    :confirm(older, newer) => finding.suspects is some(span)
+      finding.narrowest is none and older == 0 and newer == finding.builds.size - 1
+    :confirm(older, newer) => finding.narrowest is some(span)
       and span.first == newer
       and span.last == newer
       and older == newer - 1
-    :narrow(older, suspect, newer) => finding.suspects is some(span)
+    :narrow(older, suspect, newer) => finding.narrowest is some(span)
       and divides_most_evenly(finding, span, suspect)
       and (older is not some(before) or before == span.first - 1)
       and (newer is not some(last) or last == span.last)
@@ -159,7 +159,7 @@ pub fn next_trial(finding: Finding) -> NextTrial {
   }
 
   // **The trial can narrow the span.** Its own condition has enough to compare the suspect with.
-  claim if finding.suspects is some(span) and result.plan is :narrow(_, suspect, _) {
+  claim if finding.narrowest is some(span) and result.plan is :narrow(_, suspect, _) {
     any one in finding.series {
       one.condition == result.condition and can_be_judged(suspect, span, one.runs, result)
     }
@@ -171,14 +171,14 @@ pub fn next_trial(finding: Finding) -> NextTrial {
     finding.series[if lead is some((at, _)) { at } else { least_compared(finding.series, newest) }]
 
   // Until a rise shows, the trial is sized to show a doubling.
-  is_narrowing = finding.suspects is some(span) and span.size() > 1
-  hours = if finding.suspects is not none and lead is some((_, split)) {
+  is_narrowing = finding.narrowest is some(span) and span.size() > 1
+  hours = if finding.narrowest is not none and lead is some((_, split)) {
     hours_for(is_narrowing, series, rate(split.before), rate(split.after))
   } else {
     hours_for(is_narrowing, series, rate(series.total), 2.0 * rate(series.total))
   }
 
-  plan: Plan = match finding.suspects {
+  plan: Plan = match finding.narrowest {
     none => :look(0, newest)
     some(span) if is_narrowing => narrowing(midpoint(finding, span), span, series, hours)
     some(span) => :confirm(span.first - 1, span.first)

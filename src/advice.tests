@@ -90,7 +90,7 @@ test "a rise that only many floors together show is narrowed on one of them" {
     runs.extend([on_floor("hall {floor}", 0, 100, 20), on_floor("hall {floor}", 2, 100, 27)])
   }
 
-  expect Finding(runs, 3).suspects == Span { first: 1, last: 2 }
+  expect Finding(runs, 3).narrowest == Span { first: 1, last: 2 }
   expect advised(runs, 3).condition.floor == "hall 0"
 }
 
@@ -112,7 +112,7 @@ test "suspects are tried under a condition whose rate rose, however faintly" (
   }
 
   finding = Finding(runs, build_count)
-  if finding.suspects is not none {
+  if finding.narrowest is not none {
     expect next_trial(finding).condition.floor.starts_with("hall")
   }
 }
@@ -135,7 +135,7 @@ fn follow_advice(
 ) -> Int? {
   for _ in 0..30 {
     finding = Finding(runs, count)
-    if finding.suspects is some(span) and span.size() == 1 { return span.first }
+    if finding.narrowest is some(span) and span.size() == 1 { return span.first }
     next = next_trial(finding)
     place =
       Place.all.first_where(each => each.condition() == next.condition) else panic("it's known")
@@ -166,7 +166,7 @@ test "following the advice finds a threefold rise among 32 builds" {
 test "the advice doesn't stall when the last suspect has few hours" {
   // It's build 2's few hours that leave any doubt, and no driving of build 1 can make up for them.
   runs: List<Run> = [run(1, :epoxy_full, 100_000, 5000), run(2, :epoxy_full, 8, 4)]
-  expect Finding(runs, 3).suspects == Span { first: 1, last: 2 }
+  expect Finding(runs, 3).narrowest == Span { first: 1, last: 2 }
 
   var rng = random.new(4)
   expect follow_advice(edit rng, runs, 3, 2, 10.0) == 2

@@ -13,9 +13,9 @@ fn most_faults_after(finding: Finding, build: Size) -> Text? {
 
 // Returns that robot for the last table, if the suspects would go without its driving.
 pub fn robot_behind_suspects(finding: Finding) -> Text? {
-  if finding.suspects is none { return none }
+  if finding.narrowest is none { return none }
 
   robot = try most_faults_after(finding, try finding.likeliest())
   others = finding.series.flat_map(one => one.runs.filter(run => run.robot != robot))
-  if Finding(others, finding.builds.size).suspects is none { robot } else { none }
+  if Finding(others, finding.builds.size).narrowest is none { robot } else { none }
 }

@@ -3,7 +3,7 @@ import ./series { Run }
 
 fn caution_for(runs: [Run]) -> Text? {
   finding = Finding(runs, 2)
-  expect finding.suspects is not none
+  expect finding.narrowest is not none
   robot_behind_suspects(finding)
 }
 

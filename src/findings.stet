@@ -16,17 +16,17 @@ pub type Finding {
   pub readonly builds: List<Build>,  // oldest first
   pub readonly series: List<Series>,
   pub readonly no_rise_weight: Size,
-  pub readonly suspects: Span?,  // none if the evidence doesn't show a rise
+  pub readonly narrowest: Span?,  // none if the evidence doesn't show a rise
 }
   // **Nobody is blamed without evidence.** The suspects hold 95% of the weight.
-  claim if @suspects is some(span) {
+  claim if @narrowest is some(span) {
     may_be_named(@builds, @no_rise_weight, span.first, span.last)
   }
   // **The narrowest span.** If any span may be named, then one that's at least as good is.
   claim every first in 0..@builds.size {
     every last in 0..@builds.size {
       if may_be_named(@builds, @no_rise_weight, first, last) {
-        @suspects is some(span)
+        @narrowest is some(span)
           and spans.is_no_worse(span, @builds.map(build => build.candidate), first, last)
       }
     }
@@ -157,7 +157,7 @@ spec fn was_driven(runs: [Run], build: Int) -> Bool {
   any run in runs { run.build == build and run.tally.hours > 0 }
 }
 
-fn find_suspects(candidates: [Candidate], no_rise_weight: Size) -> Span? {
+fn find_narrowest(candidates: [Candidate], no_rise_weight: Size) -> Span? {
   spec total = no_rise_weight + candidates.sum(candidate => candidate.weight)
   claim if result is some(span) {
     100 * candidates[span.first..span.last + 1].sum(candidate => candidate.weight) >= 95 * total
@@ -191,7 +191,7 @@ pub fn Finding.new(runs: [Run], build_count: Size) -> Finding {
 
   // A build that wasn't driven is never taken as the last good one, or as known to be bad. The
   // suspects reach to a driven build on each side, or else to the end of the history.
-  claim if result.suspects is some(span) {
+  claim if result.narrowest is some(span) {
     (span.first == 1 or was_driven(runs, span.first - 1))
       and (span.last == build_count - 1 or was_driven(runs, span.last))
   }
@@ -206,7 +206,7 @@ pub fn Finding.new(runs: [Run], build_count: Size) -> Finding {
 
   candidates =
     List.filled_by(build_count, at => Candidate { weight: weights[at], has_evidence: evidence[at] })
-  suspects = find_suspects(candidates, no_rise_weight)
+  narrowest = find_narrowest(candidates, no_rise_weight)
 
   driving = driving_by_build(runs, build_count)
   builds = List.filled_by(build_count, at => {
@@ -225,7 +225,7 @@ pub fn Finding.new(runs: [Run], build_count: Size) -> Finding {
     }
   }
 
-  Finding { builds, series: all, no_rise_weight, suspects }
+  Finding { builds, series: all, no_rise_weight, narrowest }
 }
 
 pub fn Finding.weight_of(self, span: Span) -> Int {

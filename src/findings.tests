@@ -7,30 +7,30 @@ import ./tally { Hours }
 test "a clear rise has one suspect" {
   faults = [2, 3, 2, 30, 29]
   finding = Finding(List.filled_by(5, build => run(build, :epoxy_full, 100, faults[build])), 5)
-  expect finding.suspects == Span { first: 3, last: 3 } and finding.likeliest() == 3
+  expect finding.narrowest == Span { first: 3, last: 3 } and finding.likeliest() == 3
 }
 
 test "a steady rate, a fall and thin evidence have no suspects" {
   (before, after) = each((20, 20), (40, 2), (0, 0), (0, 2))
   runs = [run(0, :epoxy_full, 100, before), run(1, :epoxy_full, 100, after)]
-  expect Finding(runs, 2).suspects is none
+  expect Finding(runs, 2).narrowest is none
 }
 
 test "a build that can't be compared stays a suspect" {
   unknown =
     each(run(1, :epoxy_full, 0, 0), run(1, :steel_full, 5000, 0), run(1, :epoxy_empty, 9, 1))
   finding = Finding([run(0, :epoxy_full, 100, 2), unknown, run(2, :epoxy_full, 100, 30)], 3)
-  expect finding.suspects == Span { first: 1, last: 2 } and finding.likeliest() == 2
+  expect finding.narrowest == Span { first: 1, last: 2 } and finding.likeliest() == 2
 }
 
 test "a long stretch of builds that weren't driven is kept whole" {
   runs = [run(0, :epoxy_full, 100, 2), run(99, :epoxy_full, 100, 60)]
-  expect Finding(runs, 100).suspects == Span { first: 1, last: 99 }
+  expect Finding(runs, 100).narrowest == Span { first: 1, last: 99 }
 }
 
 test "a build that wasn't driven is a suspect just when the next one is" (samples: List<Sample>) {
   runs = runs_of(samples)
-  span = Finding(runs, build_count).suspects else return
+  span = Finding(runs, build_count).narrowest else return
   for build in 1..build_count - 1 {
     if runs.all(one => one.build != build or one.tally.hours == 0) {
       expect (span.first <= build <= span.last) == (span.first <= build + 1 <= span.last)
@@ -46,14 +46,14 @@ test "trials under a condition of their own change no verdict" (
   var alone = runs_of([extra])[0]
   alone.condition.floor = "gravel"
   (before, after) = (Finding(runs, build_count), Finding(runs + [alone], build_count))
-  expect after.suspects == before.suspects
+  expect after.narrowest == before.narrowest
   expect after.builds.map(build => build.candidate) == before.builds.map(build => build.candidate)
 }
 
 test "with no rise, a build is blamed in under 5% of histories" {
   var rng = random.new(1), blamed = 0
   for _ in 0..400 {
-    if Finding(history(edit rng, 12, 0, 1.0), 12).suspects is not none { blamed += 1 }
+    if Finding(history(edit rng, 12, 0, 1.0), 12).narrowest is not none { blamed += 1 }
   }
 
   expect blamed < 20
@@ -63,7 +63,7 @@ test "a fourfold rise is usually found, and 95% of the spans hold its build" {
   var rng = random.new(2), found = 0, right = 0
   for _ in 0..400 {
     culprit = rng.between(1, 11)
-    span = Finding(history(edit rng, 12, culprit, 4.0), 12).suspects else continue
+    span = Finding(history(edit rng, 12, culprit, 4.0), 12).narrowest else continue
     found += 1
     if span.first <= culprit <= span.last { right += 1 }
   }
@@ -97,7 +97,7 @@ test "nobody is blamed if no condition's rate ever goes up" (samples: List<Sampl
     run(sample.build, sample.place, Hours(hours), hours * per_hour)
   })
 
-  expect Finding(runs, build_count).suspects is none
+  expect Finding(runs, build_count).narrowest is none
 }
 
 test "a row with no driving time changes nothing" (samples: List<Sample>, extra: Sample) {
@@ -109,8 +109,8 @@ test "a row with no driving time changes nothing" (samples: List<Sample>, extra:
 test "a steep rise on one floor doesn't hide where another floor's began" {
   located = List.filled_by(8, at => run(at, :epoxy_full, 1000, if at < 3 { 100 } else { 200 }))
   steep = [run(0, :steel_full, 1000, 10), run(7, :steel_full, 1000, 1000)]
-  expect Finding(located, 8).suspects == Span { first: 3, last: 3 }
-  expect Finding(located + steep, 8).suspects == Span { first: 3, last: 3 }
+  expect Finding(located, 8).narrowest == Span { first: 3, last: 3 }
+  expect Finding(located + steep, 8).narrowest == Span { first: 3, last: 3 }
 }
 
 type Rise = Int where 2 <= it <= 200
@@ -128,7 +128,7 @@ test "a clear rise is located whatever its size under each condition" (
     run(at, place, 1000, 100 * if at < culprit { 1 } else { rises[Int(place)] })
   })
 
-  expect Finding(runs, build_count).suspects == Span { first: culprit, last: culprit }
+  expect Finding(runs, build_count).narrowest == Span { first: culprit, last: culprit }
 }
 
 test "a fall is a rise with the builds newest first" (samples: List<Sample>) {
@@ -146,7 +146,7 @@ test "a fall takes as much evidence as a rise" {
   for faults in 10..40 {
     falling = Finding([run(0, :epoxy_full, 100, faults), run(1, :epoxy_full, 100, 10)], 2)
     rising = Finding([run(0, :epoxy_full, 100, 10), run(1, :epoxy_full, 100, faults)], 2)
-    expect falling.fall() == rising.suspects?.first
+    expect falling.fall() == rising.narrowest?.first
   }
 }
 

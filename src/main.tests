@@ -982,7 +982,7 @@ fn expect_builds(
 fn expect_verdict(line: Str, labels: [Text], finding: Finding) {
   weights = finding.builds.map(build => build.candidate.weight)
   whole = finding.no_rise_weight + weights.sum()
-  span = finding.suspects else {
+  span = finding.narrowest else {
     rise = percent(weights.sum(), whole)
     expect line == "No suspects yet: the chance of a rise is {rise}, and it takes 95% to name any."
     return

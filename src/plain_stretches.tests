@@ -7,7 +7,7 @@ import ./series { Run }
 pub data PlainStretch { first: Size, size: Size, runs: List<Run> }
 
 pub fn PlainStretch.has_suspects(self) -> Bool {
-  @size >= 2 and Finding(@runs, @size).suspects is not none
+  @size >= 2 and Finding(@runs, @size).narrowest is not none
 }
 
 // Returns how many of the builds come before the fall.

@@ -33,7 +33,7 @@ fn chance_text(weight: Int, total_weight: Int) -> Text {
 }
 
 fn verdict(labels: [Text], finding: Finding) -> Text {
-  span = finding.suspects else {
+  span = finding.narrowest else {
     rise = finding.weight_of(Span { first: 0, last: labels.size - 1 })
     return "No suspects yet: the chance of a rise is {chance_text(rise, finding.total_weight())}, "
       + "and it takes {confidence_percent}% to name any.\n"
@@ -102,7 +102,7 @@ fn build_table(labels: [Text], finding: Finding, had_bad_robot: fn(Size) -> Bool
     row += if build.driving.is_driven() { cells(build.driving) } else { ["0", "-"] }
     row.push(score_text(build.score))
     row.push(if at == 0 { "-" } else { chance_text(build.candidate.weight, total_weight) })
-    is_suspect = finding.suspects is some(span) and span.first <= at <= span.last
+    is_suspect = finding.narrowest is some(span) and span.first <= at <= span.last
     remark = remarks(build, is_suspect, had_bad_robot(at))
     if not remark.is_empty() { row.push(remark) }
     rows.push(row)

@@ -51,7 +51,7 @@ fn Stretch.new(span: Span, runs: [Run], has_suspects: Bool) -> Stretch {
 // Returns the build to cut before. Builds that name suspects stay together, even if they have a
 // fall too.
 fn find_cut(finding: Finding) -> Size? {
-  if finding.suspects is none { finding.fall() } else { none }
+  if finding.narrowest is none { finding.fall() } else { none }
 }
 
 // Returns the two sides of a cut, with the older one last, where a stack gives it up first.
@@ -71,7 +71,7 @@ fn cut_up(runs: [Run], all_builds: Span, first_cut: Size) -> List<Stretch> {
   claim result.size >= 2 and cover(result, all_builds.first, all_builds.last + 1)
   claim every stretch in result {
     stretch.has_suspects
-      == (stretch.span.size() > 1 and Piece(runs, stretch.span).finding().suspects is not none)
+      == (stretch.span.size() > 1 and Piece(runs, stretch.span).finding().narrowest is not none)
   }
 
   claim every stretch in result { sums_up(stretch, runs_in(runs, stretch.span)) }
@@ -100,7 +100,7 @@ fn cut_up(runs: [Run], all_builds: Span, first_cut: Size) -> List<Stretch> {
 
       pending.append(sides)
     } else {
-      done.push(Stretch(piece.span, piece.runs, finding?.suspects is not none))
+      done.push(Stretch(piece.span, piece.runs, finding?.narrowest is not none))
     }
   }
 
@@ -143,10 +143,10 @@ pub fn Division.new(runs: [Run], build_count: Size, start: Size = 0) -> Division
   // **Older builds are never blamed or tried.** A report's builds are counted from the oldest of
   // its stretch, so none is before the start. The start isn't a suspect either.
   claim shown.span.first >= start
-  claim if result.finding.suspects is some(span) { shown.span.first + span.first > start }
+  claim if result.finding.narrowest is some(span) { shown.span.first + span.first > start }
 
   // **Builds that name suspects aren't cut,** and if they aren't cut, they're weighed whole.
-  claim if finding_from(runs, build_count, start).suspects is not none {
+  claim if finding_from(runs, build_count, start).narrowest is not none {
     result.stretches.size == 1
   }
 
@@ -159,7 +159,7 @@ pub fn Division.new(runs: [Run], build_count: Size, start: Size = 0) -> Division
   claim has_own_driving(result.finding, shown.span, runs_in(runs, shown.span))
 
   // Suspects are only ever set aside for newer ones.
-  claim shown.has_suspects == (result.finding.suspects is not none)
+  claim shown.has_suspects == (result.finding.narrowest is not none)
   claim every at, stretch in result.stretches {
     if stretch.has_suspects { shown.has_suspects and at <= result.reported }
   }
@@ -186,7 +186,7 @@ pub fn Division.new(runs: [Run], build_count: Size, start: Size = 0) -> Division
   whole = Stretch(
     rest,
     if start == 0 { runs } else { Piece(runs, rest).runs },
-    uncut.suspects is not none,
+    uncut.narrowest is not none,
   )
   proof totals_add_up(runs, before_start, [whole], start, build_count)
   Division { before_start, stretches: [whole], reported: 0, finding: uncut }
