@@ -8,7 +8,7 @@
 2. A build with no driving time is never counted as fault-free.
 3. Hours and faults on the two sides of a split add up exactly to the totals used.
 4. A trial build comes before its final release, and build 10 comes after build 9.
-5. The span of suspects is the narrowest that the evidence supports, and nobody is blamed without that evidence.
+5. The span of suspects is the narrowest that the evidence supports, and nobody is blamed without that evidence. The suspects and the build before them, by themselves, always favor a rise. Widening a span to that end never drops a suspect, or changes whether there are any.
 6. No row is dropped or rounded in silence. A row that can't be used stops the run, and is named.
 7. A file that names suspects without being cut, once any bad robots and any builds before `--since` are set aside, isn't cut.
 8. Every hour and fault of the file is counted once: under a bad robot, in the stretch that's reported, or in one that's set aside.
@@ -41,7 +41,7 @@
 - Builds are ordered once, for the whole file. The rules below apply to each stretch by itself, with its own oldest and newest builds.
 - The oldest build is never a suspect, since there's nothing before it to compare with.
 - A build has "no evidence" if each condition that it was driven under has no other build or no fault. Like one that wasn't driven, it's a suspect just when the next build is, unless it's the oldest or the newest.
-- Of two spans that are equally narrow, the likelier is printed, and then the older.
+- Of two spans that are equally narrow, the likelier is taken, and then the older. Only that one is checked by itself, and widened if it fails.
 - Chances are rounded down, and none is shown above 99.9%.
-- With several suspects, the next trial is of the one that divides their chance most evenly. The build before the suspects, or the last suspect, is driven too if its side of the span would otherwise have fewer hours than that one, under the trial's condition. With one suspect, it's of that build and the one before. With none, it's of the oldest and the newest.
+- The next trial goes by the suspects before any widening. With several, it's of the one that divides their chance most evenly. The build before the suspects, or the last suspect, is driven too if its side of the span would otherwise have fewer hours than that one, under the trial's condition. With one suspect, it's of that build and the one before. With none, it's of the oldest and the newest.
 - That trial is under the condition that shows the likeliest rise best, however faintly. If there are no suspects, and no condition favors that rise by itself, it's where the oldest and newest builds have been compared least. It's long enough to show that rise, or with no suspects a doubling, but no longer than the condition's hours so far, rounded up.

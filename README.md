@@ -43,10 +43,19 @@ It exits with 0 if it prints a report, with or without suspects, 1 if the trials
 - **Hours** and **Faults** are a build's totals under all conditions. They're only there to check against your records.
 - **Score** says how much better a rise at that build explains the faults than no rise does, as a power of ten, so 2.0 is a hundred times better. Each floor and payload is compared only with itself, before the build and from it on. A dash means that there's nothing to compare.
 - **Chance** is the chance that the rise began at that build. What's left of 100% is the chance that there was none.
-- **Suspects** are the narrowest span with a chance of 95% or more. "No suspects yet" doesn't mean that the builds are free of faults.
+- **Suspects** are the narrowest span with a chance of 95% or more, widened if it doesn't show the rise by itself. "No suspects yet" doesn't mean that the builds are free of faults.
 - **The last table** shows where each hour and fault went at the split with the highest score.
 
 src/scores.stet has the method.
+
+## When the span is widened
+A score pools the builds on each side, so rises at other builds, or of other sizes, can point at a build where nothing changed. To catch that, the span's builds and the one before it are scored by themselves, with no cuts and without bad robots.
+
+- The span stands if their chance of a rise is above 50%. With nothing to compare, it's exactly 50%, which fails.
+- Otherwise it's widened by one build at each end and checked again, then by two more, then four, and so on. It never takes in the report's oldest build, or passes its newest.
+- Before each check, it's widened further until the build before it and its last build each have evidence, or are at the report's end.
+
+The verdict and the "suspect" marks are the widened span's. The scores and chances stay as they were, so a suspect may show <0.1%. The next trial is the one for the span before widening, but says "to narrow the span".
 
 ## When the fault also became less common
 A fault that was mended would hide its own return, so the builds are cut into stretches where it fell.

@@ -1,5 +1,6 @@
 import random
 import ./samples { Place, Sample, build_count, drive, history, run, runs_of }
+import ./widening
 
 fn advised(runs: [Run], count: Size) -> NextTrial { next_trial(Finding(runs, count)) }
 
@@ -135,7 +136,7 @@ fn follow_advice(
 ) -> Int? {
   for _ in 0..30 {
     finding = Finding(runs, count)
-    if finding.narrowest is some(span) and span.size() == 1 { return span.first }
+    if widening.suspects(finding) is some(span) and span.size() == 1 { return span.first }
     next = next_trial(finding)
     place =
       Place.all.first_where(each => each.condition() == next.condition) else panic("it's known")

@@ -1,4 +1,4 @@
-// Weighs the trials, and decides which builds are suspects.
+// Weighs the trials, and finds the narrowest span of suspects, which widening.stet may add to.
 import ./scores
 import ./series { Run, Series }
 import ./spans { Candidate, Span }
@@ -238,6 +238,12 @@ pub fn Finding.total_weight(self) -> Int {
   claim result == @no_rise_weight + summed_weight(@builds)
 
   @no_rise_weight + @builds.sum(build => build.candidate.weight)
+}
+
+// Says whether the chance of a rise is above 50%, as it is when the builds' odds average above 1.
+// The weights won't do for this: with nothing to compare, their rounding could tip it either way.
+pub fn Finding.favors_a_rise(self) -> Bool {
+  @builds.filter_map(build => build.score).sum(score => score.expm1()) > 0.0
 }
 
 // Returns the build with the highest score, or none if no build has one. A build with no evidence

@@ -3,6 +3,7 @@ import random
 import ./plain_stretches { PlainStretch }
 import ./samples { Place, Sample, build_count, history, run, runs_of }
 import ./tally { Hours }
+import ./widening
 
 test "a clear rise has one suspect" {
   faults = [2, 3, 2, 30, 29]
@@ -89,6 +90,18 @@ test "the chances follow from the scores" (samples: List<Sample>) {
   }
 }
 
+test "a rise is favored just when its chance is above 50%" {
+  for faults in 0..2000 {
+    finding = Finding([run(0, :epoxy_full, 100, 10), run(2, :epoxy_full, 100, faults)], 5)
+    expect finding.favors_a_rise() == (2 * finding.no_rise_weight < finding.total_weight())
+  }
+}
+
+test "with nothing to compare, a rise isn't favored, however many builds there are" {
+  runs = [run(0, :epoxy_full, 100, 1), run(1, :steel_full, 100, 90)]
+  expect not Finding(runs, each(2..40)).favors_a_rise()
+}
+
 test "nobody is blamed if no condition's rate ever goes up" (samples: List<Sample>, falls_at: u8) {
   // Places differ in their rates, and builds in where they were driven and for how long.
   runs = samples.map(sample => {
@@ -128,7 +141,7 @@ test "a clear rise is located whatever its size under each condition" (
     run(at, place, 1000, 100 * if at < culprit { 1 } else { rises[Int(place)] })
   })
 
-  expect Finding(runs, build_count).narrowest == Span { first: culprit, last: culprit }
+  expect widening.suspects(Finding(runs, build_count)) == Span { first: culprit, last: culprit }
 }
 
 test "a fall is a rise with the builds newest first" (samples: List<Sample>) {

@@ -13,6 +13,7 @@ import ./robots { Screening }
 import ./since
 import ./stretches { Division }
 import ./trials
+import ./widening
 
 // Finds the firmware build in which a fault became more common.
 data Options {
@@ -67,9 +68,10 @@ fn run(options: Options) {
   screening = if has_robots { Screening(past.runs) } else { Screening { kept: past.runs } }
   start = choose_start(options, past.builds, screening)
   division = Division(screening.kept, past.builds.size, start)
+  suspects = widening.suspects(division.finding)
   rests_on = if has_robots { caution.robot_behind_suspects(division.finding) } else { none }
   next = advice.next_trial(division.finding)
-  text = report.write(past.builds, screening, division, rests_on, next)
+  text = report.write(past.builds, screening, division, suspects, rests_on, next)
   io.with_stdout(add => add(text)) catch e {
     fail Failure.write_failed("the output is incomplete: {e.text()}")
   }

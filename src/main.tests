@@ -4,9 +4,11 @@ import server/scenarios { CommandResult, run_command, write_file }
 import ./findings { Finding }
 import ./plain_robots
 import ./plain_stretches { PlainStretch }
-import ./samples { Place, Sample, build_count, names, runs_of }
+import ./samples { Sample, build_count, names, runs_of }
 import ./series { Run }
+import ./spans { Span }
 import ./tally { Hours }
+import ./trials { Condition }
 
 const header = "build,floor,payload,hours,faults\n"
 const example: [u8] = embed "../examples/trials.csv"
@@ -896,6 +898,29 @@ test "a widened span goes on past a build that wasn't driven" with scenarios {
   })
 }
 
+test "a span is widened within the reported stretch, and without bad robots" with scenarios {
+  with_tool(() => {
+    rows = """
+      1.0,epoxy,full,1000,9000,R1
+      1.0,steel,full,1000,9000,R1
+      1.1,epoxy,full,1000,20,R1
+      1.2,epoxy,full,200,20,R1
+      1.3,epoxy,full,1000,100,R1
+      1.3,epoxy,full,100,200,R7
+      1.2,steel,full,1000,20,R1
+      1.3,steel,full,200,4,R1
+      1.4,steel,full,1000,100,R1
+      """
+    expect robot_output_for(rows).lines()[..5] == [
+      "Suspects: 1.2 to 1.4 (3 builds, 99.9% chance)",
+      "Next trial: drive 1.2 and 1.3 for 232 hours each on floor steel with payload full, to narrow the span, without robots R7 and R1",
+      "Bad robot: R7 (100 h, 200 faults), set aside for 200 faults where its peers' rates give 10.0",
+      "Caution: without robot R1, these builds would have no suspects",
+      "Cut before 1.1, where the fault became less common",
+    ]
+  })
+}
+
 // The rest of this file checks whole reports against the rows that they came from.
 
 // Returns the report's summary, its table of builds and its split, as lines with single spaces.
@@ -921,8 +946,10 @@ fn hours(runs: [Run]) -> Text {
 
 fn faults(runs: [Run]) -> Int { runs.sum(run => run.tally.faults) }
 
-fn like(runs: [Run], place: Place) -> List<Run> {
-  runs.filter(run => run.condition == place.condition() and run.tally.hours > 0)
+fn places(runs: [Run]) -> List<Condition> { Set.of(runs.map(run => run.condition)).keys() }
+
+fn like(runs: [Run], place: Condition) -> List<Run> {
+  runs.filter(run => run.condition == place and run.tally.hours > 0)
 }
 
 fn is_telling(runs: [Run]) -> Bool {
@@ -930,7 +957,7 @@ fn is_telling(runs: [Run]) -> Bool {
 }
 
 fn has_evidence(runs: [Run], build: Int) -> Bool {
-  Place.all.any(
+  places(runs).any(
     place => is_telling(like(runs, place)) and like(runs, place).any(run => run.build == build)
   )
 }
@@ -979,10 +1006,10 @@ fn expect_builds(
   }
 }
 
-fn expect_verdict(line: Str, labels: [Text], finding: Finding) {
+fn expect_verdict(line: Str, labels: [Text], finding: Finding, suspects: Span?) {
   weights = finding.builds.map(build => build.candidate.weight)
   whole = finding.no_rise_weight + weights.sum()
-  span = finding.narrowest else {
+  span = suspects else {
     rise = percent(weights.sum(), whole)
     expect line == "No suspects yet: the chance of a rise is {rise}, and it takes 95% to name any."
     return
@@ -1022,7 +1049,7 @@ fn plain_split(labels: [Text], runs: [Run], build: Int) -> List<Text> {
   ]
 
   var used = List<Run>(), left_out = List<Text>()
-  for place in Place.all.sorted_by(each => (each.floor, each.payload)) {
+  for place in places(runs).sorted_by(each => (each.floor, each.payload)) {
     group = like(runs, place)
     older_count = group.count(run => run.build < build)
     if 0 < older_count < group.size {
@@ -1043,7 +1070,7 @@ fn plain_split(labels: [Text], runs: [Run], build: Int) -> List<Text> {
 
 fn expect_split(lines: [Text], labels: [Text], runs: [Run], finding: Finding) {
   highest = finding.builds.filter_map(build => build.score).max() else {
-    expect not Place.all.any(place => is_telling(like(runs, place)))
+    expect not places(runs).any(place => is_telling(like(runs, place)))
     expect lines
       == ["No split can be scored: no floor and payload has both a fault and two builds driven."]
     return
@@ -1095,7 +1122,7 @@ fn expect_report(runs: [Run], start: Size = 0) {
   shown = whole.reported()
   labels = names[shown.first..shown.first + shown.size]
   finding = Finding(shown.runs, shown.size)
-  expect_verdict(summary[0], labels, finding)
+  expect_verdict(summary[0], labels, finding, shown.suspects())
   expect_next_trial(summary[1], labels, advice.next_trial(finding))
   expect summary[2..] == plain_asked_lines(runs, start) + plain_cut_lines(whole.cut_up(), shown)
   expect_builds(builds, labels, shown.runs, finding, named_suspects(summary[0], labels))
@@ -1228,7 +1255,7 @@ fn uneven_rises(edit rng: random.Rng) -> List<Run> {
       length = [0, 200, 1000, 1000][rng.below(4)]
       count = length / 50 * if build < culprit { 1 } else { rise }
       for payload in 0..payload_count {
-        condition = trials.Condition { floor: "hall{floor}", payload: "{payload}kg" }
+        condition = Condition { floor: "hall{floor}", payload: "{payload}kg" }
         runs.push(Run { ..samples.run(build, :epoxy_full, Hours(length), count), condition })
       }
     }
@@ -1261,4 +1288,14 @@ test "wherever rates rise, one of them rose among the suspects" with scenarios {
 
   expect named >= 300
   expect wrong == 0
+}
+
+test "the printed report agrees with the rows of a file with uneven rises" with scenarios {
+  var rng = random.new(7)
+  with_tool(() => {
+    for _ in 0..200 {
+      (runs, start) = (uneven_rises(edit rng), rng.below(2))
+      if is_driven_from(runs, start) { expect_report(runs, start) }
+    }
+  })
 }

@@ -32,8 +32,8 @@ fn chance_text(weight: Int, total_weight: Int) -> Text {
   }
 }
 
-fn verdict(labels: [Text], finding: Finding) -> Text {
-  span = finding.narrowest else {
+fn verdict(labels: [Text], finding: Finding, suspects: Span?) -> Text {
+  span = suspects else {
     rise = finding.weight_of(Span { first: 0, last: labels.size - 1 })
     return "No suspects yet: the chance of a rise is {chance_text(rise, finding.total_weight())}, "
       + "and it takes {confidence_percent}% to name any.\n"
@@ -50,12 +50,12 @@ fn list_text(names: [Text]) -> Text {
   if last == 0 { names[0] } else { "{names[..last].join(", ")} and {names[last]}" }
 }
 
-fn next_trial_text(labels: [Text], next: NextTrial) -> Text {
+fn next_trial_text(labels: [Text], next: NextTrial, was_widened: Bool) -> Text {
   builds = next.plan.builds().map(build => labels[build])
   hours = next.hours.with_noun("hour", "hours") + if builds.size > 1 { " each" } else { "" }
   purpose = match next.plan {
     :narrow(_, _, _) => "narrow the span"
-    :confirm(_, _) => "confirm"
+    :confirm(_, _) => if was_widened { "narrow the span" } else { "confirm" }
     :look(_, _) => "look for a rise"
   }
 
@@ -94,7 +94,12 @@ fn score_text(score: F64?) -> Text {
   if text == "-0.0" { "0.0" } else { text }
 }
 
-fn build_table(labels: [Text], finding: Finding, had_bad_robot: fn(Size) -> Bool) -> Text {
+fn build_table(
+  labels: [Text],
+  finding: Finding,
+  suspects: Span?,
+  had_bad_robot: fn(Size) -> Bool,
+) -> Text {
   total_weight = finding.total_weight()
   var rows: List<List<Text>> = [["Build", "Hours", "Faults", "Score", "Chance"]]
   for at, build in finding.builds {
@@ -102,7 +107,7 @@ fn build_table(labels: [Text], finding: Finding, had_bad_robot: fn(Size) -> Bool
     row += if build.driving.is_driven() { cells(build.driving) } else { ["0", "-"] }
     row.push(score_text(build.score))
     row.push(if at == 0 { "-" } else { chance_text(build.candidate.weight, total_weight) })
-    is_suspect = finding.narrowest is some(span) and span.first <= at <= span.last
+    is_suspect = suspects is some(span) and span.first <= at <= span.last
     remark = remarks(build, is_suspect, had_bad_robot(at))
     if not remark.is_empty() { row.push(remark) }
     rows.push(row)
@@ -169,6 +174,7 @@ pub fn write(
   all_labels: [Text],
   screening: Screening,
   division: Division,
+  suspects: Span?,
   rests_on: Text?,
   next: NextTrial,
 ) -> Text {
@@ -189,9 +195,15 @@ pub fn write(
   }
 
   without = without_text(robot_names)
-  summary = "{verdict(labels, finding)}Next trial: {next_trial_text(labels, next)}{without}\n"
+  trial = next_trial_text(labels, next, was_widened: suspects != finding.narrowest)
+  summary = "{verdict(labels, finding, suspects)}Next trial: {trial}{without}\n"
     + robot_lines.join("")
     + before_start_text(all_labels, division)
-  builds = build_table(labels, finding, at => screening.builds_driven_by_bad.has(span.first + at))
+  builds = build_table(
+    labels,
+    finding,
+    suspects,
+    at => screening.builds_driven_by_bad.has(span.first + at),
+  )
   "{summary}{cuts_text(all_labels, division)}\n{builds}\n{split}"
 }

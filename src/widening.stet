@@ -1,0 +1,39 @@
+// Widens the narrowest span until its builds show the rise by themselves.
+//
+// A score pools all of the driving on each side of a build. So rises at other builds, or of other
+// sizes, can give the highest score to a build where nothing changed.
+import ./findings { Build, Finding }
+import ./series { Run }
+import ./spans { Span }
+
+// Scores just the span's builds and the one before them.
+fn stands_alone(finding: Finding, span: Span) -> Bool {
+  before = span.first - 1
+  own = finding.series.flat_map(one => one.runs.filter_map(run => {
+    if before <= run.build <= span.last { Run { ..run, build: run.build - before } } else { none }
+  }))
+
+  Finding(own, span.size() + 1).favors_a_rise()
+}
+
+// Adds `step` builds at each end, as far as there's room, and goes on past any with no evidence.
+fn widened(span: Span, step: Size, builds: [Build]) -> Span {
+  newest = builds.size - 1
+  var first = max(span.first - step, 1), last = min(span.last + step, newest)
+  while first > 1 and not builds[first - 1].candidate.has_evidence { first -= 1 }
+  while last < newest and not builds[last].candidate.has_evidence { last += 1 }
+  Span { first, last }
+}
+
+pub fn suspects(finding: Finding) -> Span? {
+  // This one needs no check, since it's what the finding scored, with a chance of 95% or more.
+  widest = Span { first: 1, last: finding.builds.size - 1 }
+
+  var span = try finding.narrowest, step: Size = 1
+  while span != widest and not stands_alone(finding, span) {
+    span = widened(span, step, finding.builds)
+    step *= 2
+  }
+
+  span
+}
