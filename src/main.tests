@@ -105,6 +105,54 @@ test "input that can't be used prints no report" with scenarios {
   })
 }
 
+test "ditto marks that would swallow a row are refused" with scenarios {
+  reason = "a quote isn't closed on its line, and a lone quote may be a ditto mark"
+  with_tool(() => {
+    at_the_end = "build,floor,payload,hours,faults,note\n"
+      + "1.1,epoxy,full,100,2,dry\n"
+      + "1.2,epoxy,full,100,2,\"\n"
+      + "1.3,epoxy,full,100,40,\"\n"
+      + "1.4,epoxy,full,100,40,wet\n"
+    expect run_command("", input: at_the_end) == refused(1, "line 3: {reason}")
+
+    in_the_middle = "build,floor,payload,note,hours,faults\r\n"
+      + "1.1,epoxy,full,dry,100,2\r\n"
+      + "1.1,epoxy,full,dry,50,1\r\n"
+      + "1.2,epoxy,full,\",100,2\r\n"
+      + "1.3,epoxy,full,\",100,40\r\n"
+      + "1.4,epoxy,full,wet,100,40\r\n"
+    expect run_command("", input: in_the_middle) == refused(1, "line 4: {reason}")
+  })
+}
+
+test "a note can have several lines, be a quoted quote, or begin with a comma" with scenarios {
+  with_tool(() => {
+    input = "build,floor,payload,hours,faults,note\n"
+      + "1.1,epoxy,full,100,2,\"dry,\nthen wet\"\n"
+      + "1.2,epoxy,full,100,2,\"\"\"\"\n"
+      + "1.3,epoxy,full,100,40,\"\"\"\"\n"
+      + "1.4,epoxy,full,100,40,\", as before\"\n"
+    stdout = """
+      Suspect: 1.3 (99.9% chance)
+      Next trial: drive 1.2 and 1.3 for 23 hours each on floor epoxy with payload full, to confirm
+
+      Build  Hours  Faults  Score  Chance
+      1.1      100       2      -       -
+      1.2      100       2    6.7   <0.1%
+      1.3      100      40   17.4   99.9%  suspect
+      1.4      100      40    3.5   <0.1%
+
+      The split just before 1.3 scores highest:
+                      Before          After           Used
+      Floor  Payload   hours  faults  hours  faults  hours  faults
+      epoxy  full        200       4    200      80    400      84
+      Total              200       4    200      80    400      84
+
+      """
+    expect run_command("", input: input) == CommandResult { stdout }
+  })
+}
+
 test "--trial-suffix adds a word" with scenarios {
   with_tool(() => {
     rows = "1.0,epoxy,full,100,50\n1.0-field2,epoxy,full,100,1\n"
