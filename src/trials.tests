@@ -169,3 +169,58 @@ test "other columns, and the order and padding of headings, change nothing" (
   writer.write_row(columns.map(((_, value)) => value))
   expect read(writer.take_text()) == [row.trial()]
 }
+
+const ditto_reason = "a quote isn't closed on its line, and a lone quote may be a ditto mark"
+
+test "wherever ditto marks are typed, each row is read, or the first marked line is named" {
+  var rng = random.new(1), accepted = 0
+  for _ in 0..3000 {
+    var lines = List<Text>()
+    for at in 0..5 {
+      plain = if at == 0 { "a,build,floor,b,payload,hours,faults,c" } else { "x,1,e,x,full,1,0,x" }
+      lines.push(
+        plain.split(',')
+          .map(value => {
+            spaces = ["", "", "", " ", "\t\u{a0}"][rng.below(5)]
+            if rng.chance(0.06) { "\"{spaces}" } else { "{value}" }
+          })
+          .join(",")
+      )
+    }
+
+    ending = ["\n", "\r\n"][rng.below(2)]
+    rows = read(lines.join(ending) + ending.repeat(rng.below(2))) catch e {
+      expect lines.find_where(line => line.has('"')) == e.line - 1
+      continue
+    }
+
+    expect rows.size == lines.size - 1
+    accepted += 1
+  }
+
+  expect accepted > 0
+}
+
+table NotePiece | text: Str {
+  word          | "wet"
+  space         | " "
+  no_break      | "\u{a0}"
+  comma         | ","
+  quote         | "\""
+  lf            | "\n"
+  cr            | "\r"
+}
+
+test "a quoted note is refused just when it has a line break, and begins with one or a comma" {
+  pieces = List.filled_by(each(0..5), _ => each(NotePiece.all))
+  note = pieces.map(piece => piece.text).join("").replace("\"", "\"\"")
+  is_refused = pieces.any(piece => piece is :lf | :cr)
+    and pieces.first_where(piece => piece is not :space | :no_break) is some(:comma | :lf | :cr)
+
+  // The note is on line 6, in a row that begins on line 5.
+  rows = "\"a\nb\",,1,e,full,1,0\n\n\"a,\"\"\n\",\"{note}\",1,e,full,1,0\n"
+  expect refusal("a,b,{header}{rows}")
+    == if is_refused { "line 5: {ditto_reason}" } else { "accepted" }
+  expect refusal("\u{feff}\"{note}\",{header}")
+    == if is_refused { "line 1: {ditto_reason}" } else { "accepted" }
+}
