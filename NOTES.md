@@ -2,6 +2,7 @@
 
 ## Open questions
 - Should "Set aside: …, as asked" include what bad robots drove on those builds? The ticket for `--since` asks for "all the hours and faults that the file has for those builds", but a bad robot's line already has all of its driving, so that would count it twice, against rule 8. The rule is kept, and the brackets leave out bad robots' driving, as the other "Set aside" lines do.
+- Should a ditto mark with words after it, as in `" but wet`, be refused too? If a later row has a bare `"`, the two read as one note of several lines, and the rows in it vanish, against rule 6. It's accepted, since it's spelled just as a real note is, and those have to stay accepted.
 
 ## Rules that must always hold
 1. Builds are never compared across different floors or payloads.
@@ -9,7 +10,7 @@
 3. Hours and faults on the two sides of a split add up exactly to the totals used.
 4. A trial build comes before its final release, and build 10 comes after build 9.
 5. The span of suspects is the narrowest that the evidence supports, and nobody is blamed without that evidence. The suspects and the build before them, by themselves, always favor a rise. Widening a span to that end never drops a suspect, or changes whether there are any.
-6. No row is dropped or rounded in silence. A row that can't be used stops the run, and is named.
+6. No row is dropped or rounded in silence. A row that can't be used stops the run, and is named. Ditto marks never make a row vanish in silence.
 7. A file that names suspects without being cut, once any bad robots and any builds before `--since` are set aside, isn't cut.
 8. Every hour and fault of the file is counted once: under a bad robot, in the stretch that's reported, or in one that's set aside.
 9. A change of floor or payload, or a build that wasn't driven, is never taken for a fall.
@@ -36,6 +37,7 @@
 - Hours have at most six decimal places. A file's hours can total about 9 trillion, and its faults about 9 quintillion.
 - Rows that repeat are separate trials, and are added up.
 - A blank name, or one with a control character, is refused. A row with no hours can leave its floor, payload and robot blank.
+- The rule for ditto marks covers the header, and a quoted cell that's never properly closed. Its spaces include tabs and no-break spaces, and a CR alone is a line break. A problem on an earlier line is named first.
 - A file is refused if it has fewer than two builds, or no driving time at all, or if a row has faults but no driving time.
 - A build that had no driving time in the file says "not driven", even if its row names a bad robot.
 - Builds are ordered once, for the whole file. The rules below apply to each stretch by itself, with its own oldest and newest builds.

@@ -1,6 +1,7 @@
 // Reads field trials from CSV.
 import csv
 import unicode
+import ./dittos
 import ./tally { Hours, Tally }
 
 // Two trials ran under like conditions only if both of these are spelled the same.
@@ -34,6 +35,7 @@ pub fn can_name_robot_column(name: Str) -> Bool {
 pub type Problem =
   | not_utf8
   | not_csv(csv.ErrorKind)
+  | ditto_mark
   | missing_column(Column)
   | blank(Column)
   | unprintable(Column)
@@ -48,6 +50,7 @@ pub fn BadLine.message(self) -> Text {
   reason: Text = match @problem {
     :not_utf8 => "the text isn't UTF-8"
     :not_csv(kind) => "{kind.message()}"
+    :ditto_mark => "a quote isn't closed on its line, and a lone quote may be a ditto mark"
     :missing_column(column) => "there's no column named {column.heading()}"
     :blank(column) => "the {column.heading()} is blank"
     :unprintable(column) => "the {column.heading()} has a control character"
@@ -147,9 +150,7 @@ pub fn decode(bytes: [u8]) -> Str {
   }
 }
 
-// Returns a trial for each row, or fails at the first line that can't be used.
-pub fn read(text: Str, robot_column_name: Text? = none) -> List<Trial> {
-  robot_column = robot_column_name.map(name => Column.robot(as_heading(name)))
+fn read_csv(text: Str, robot_column: Column?) -> List<Trial> {
   var reader = csv.reader(text, ',')
   {
     headings = read_headings(edit reader, robot_column)
@@ -157,4 +158,17 @@ pub fn read(text: Str, robot_column_name: Text? = none) -> List<Trial> {
   } catch csv.ParseError(e) {
     fail BadLine { line: e.line, problem: :not_csv(e.kind) }
   }
+}
+
+// Returns a trial for each row, or fails at the first line that can't be used.
+pub fn read(text: Str, robot_column_name: Text? = none) -> List<Trial> {
+  robot_column = robot_column_name.map(name => Column.robot(as_heading(name)))
+  line = dittos.find_row(text) else return read_csv(text, robot_column)
+
+  // An earlier line's problem comes first. A later one may be the ditto mark's doing.
+  _ = read_csv(text, robot_column) catch e {
+    if e.line < line { fail e }
+  }
+
+  fail BadLine { line, problem: :ditto_mark }
 }

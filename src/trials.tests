@@ -224,3 +224,14 @@ test "a quoted note is refused just when it has a line break, and begins with on
   expect refusal("\u{feff}\"{note}\",{header}")
     == if is_refused { "line 1: {ditto_reason}" } else { "accepted" }
 }
+
+test "a ditto mark is named before what it causes, but after an earlier problem" {
+  (ditto, quoted) = ("1,e,full,1,0,\"\n", "1,e,full,1,0,\"wet, cold\"\n")
+  top = "build,floor,payload,hours,faults,note\n"
+  expect refusal("{top}{ditto}{each("", quoted)}") == "line 2: {ditto_reason}"
+  expect refusal("{top},e,full,1,0,\n{ditto}{ditto}") == "line 2: the build is blank"
+  expect read("{top}1,e,full,1,0,6\"\n{ditto}") fails BadLine {
+    line: 2,
+    problem: :not_csv(:bare_quote),
+  }
+}
