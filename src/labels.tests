@@ -16,6 +16,14 @@ test "trial builds come between the last release and their own" {
   ])
 }
 
+test "a trial with no number comes before the numbered ones, though its label goes on" {
+  expect_order(["fw-2.4-rc", "fw-2.4-rc.bin", "fw-2.4-rc-x86", "fw-2.4-rc2.bin"])
+}
+
+test "a date after a trial word is the trial's number" {
+  expect_order(["2.4-beta2-20260112", "2.4-beta.3", "2.4-beta-20260105"])
+}
+
 test "a suffix's case and separators don't matter" {
   expect_order(["v3~beta1", "v3-RC1", "v3.rc.2", "v3rc3", "v3_Rc-4", "v3 rc 5", "v3"])
 }

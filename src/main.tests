@@ -190,6 +190,36 @@ test "a prerelease is blamed, and not the release that follows it" with scenario
   })
 }
 
+test "the first beta is blamed, and not the second" with scenarios {
+  with_tool(() => {
+    rows = """
+      2.4-arm,epoxy,full,100,40
+      2.4-beta2-arm,epoxy,full,100,40
+      2.4-beta.3-arm,epoxy,full,100,40
+      2.4-beta-arm,epoxy,full,100,40
+      2.3-arm,epoxy,full,100,2
+      """
+    expect output_for(rows) == """
+      Suspect: 2.4-beta-arm (99.9% chance)
+      Next trial: drive 2.3-arm and 2.4-beta-arm for 23 hours each on floor epoxy with payload full, to confirm
+
+      Build           Hours  Faults  Score  Chance
+      2.3-arm           100       2      -       -
+      2.4-beta-arm      100      40   11.5   99.9%  suspect
+      2.4-beta2-arm     100      40    2.3   <0.1%
+      2.4-beta.3-arm    100      40    0.6   <0.1%
+      2.4-arm           100      40   -0.1   <0.1%
+
+      The split just before 2.4-beta-arm scores highest:
+                      Before          After           Used
+      Floor  Payload   hours  faults  hours  faults  hours  faults
+      epoxy  full        100       2    400     160    500     162
+      Total              100       2    400     160    500     162
+
+      """
+  })
+}
+
 test "a fall doesn't hide a later rise" with scenarios {
   with_tool(() => {
     expect output_for(rows_with([100, 100, 2, 2, 40, 40])) == """
