@@ -122,6 +122,8 @@ test "any release comes after its candidate" (front: List<Piece>, back: List<Pie
 // All of ASCII's punctuation but +, and some that comes from word processors.
 const marks = `!"#$%&'()*,-./:;<=>?@[\]^_{|}~` + "` \u{a0}\u{2011}–—·（"
 
+fn mark_from(at: u8) -> Char { marks.char_list()[Int(at) % marks.char_count()] }
+
 test "however a release is spelled, it comes after itself with a trial suffix" (
   pieces: List<Piece>,
   word_at: WordAt,
@@ -129,9 +131,29 @@ test "however a release is spelled, it comes after itself with a trial suffix" (
   ending: List<Piece>,
 ) {
   release = spelled(pieces) + each("p", "é", "1")
-  mark = marks.char_list()[Int(mark_at) % marks.char_count()]
+  mark = mark_from(mark_at)
   trial = "{release}{mark}{documented_words[word_at]}" + each("", "1{spelled(ending)}")
   expect oldest_first([release, trial], []) == [trial, release]
+}
+
+data Trial { number: u8?, mark_before: u8?, mark_after: u8, ending: List<Piece> }
+
+fn Trial.label(self, word: Str, first_letter: Str) -> Text {
+  before = @mark_before.map(at => "{mark_from(at)}") else ""
+  number = @number.map(value => "{value}") else ""
+  "2.4-{word}{before}{number}{mark_from(@mark_after)}{first_letter}{spelled(@ending)}"
+}
+
+test "one word's trials go by their numbers, with no number first, however their labels go on" (
+  word_at: WordAt,
+  a: Trial,
+  b: Trial,
+) {
+  if a.number == b.number { return }
+
+  first_letter = each("a", "Z", "é", "+")
+  in_order = [a, b].sorted_by(trial => (trial.number is not none, trial.number else 0))
+  expect_order(in_order.map(trial => trial.label(documented_words[word_at], first_letter)))
 }
 
 test "with no trial words at all, the order is strverscmp's" (a: List<Piece>, b: List<Piece>) {
