@@ -8,7 +8,7 @@
 1. Builds are never compared across different floors or payloads.
 2. A build with no driving time is never counted as fault-free.
 3. Hours and faults on the two sides of a split add up exactly to the totals used.
-4. A trial build comes before its final release, and build 10 comes after build 9.
+4. A trial build comes before its final release, and build 10 comes after build 9. A trial word with no number comes before that word's numbered trials of the same release, however its label goes on.
 5. The span of suspects is the narrowest that the evidence supports, and nobody is blamed without that evidence. The suspects and the build before them, by themselves, always favor a rise. Widening a span to that end never drops a suspect, or changes whether there are any.
 6. No row is dropped or rounded in silence. A row that can't be used stops the run, and is named. Ditto marks never make a row vanish in silence.
 7. A file that names suspects without being cut, once any bad robots and any builds before `--since` are set aside, isn't cut.

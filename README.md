@@ -35,7 +35,9 @@ The input is CSV, from a file or from standard input. It needs the columns `buil
 
 CSV reads a bare `"` as opening a quoted cell, so a ditto mark would swallow the rows up to the next one. A file is refused if a quoted cell, in any column, holds a line break and begins, after any spaces, with a comma or a line break. Other notes of several lines are accepted, so don't put words after a ditto mark.
 
-Builds go in the order of glibc's `strverscmp`, except that a trial build such as `2.4-rc1` comes before `2.4`. The trial words are alpha, beta, dev, nightly, pre, prerelease, preview, rc, snapshot, test, testing and trial. This adds one, for labels such as `2.4-field3`:
+Builds go in the order of glibc's `strverscmp`, except that a trial build such as `2.4-rc1` comes before `2.4`. A trial with no number comes before that word's numbered ones, so `fw-2.4-rc.bin` comes before `fw-2.4-rc2.bin`. A number after separators is still the trial's, as in `2.4-beta.3`, even if it's really a date.
+
+The trial words are alpha, beta, dev, nightly, pre, prerelease, preview, rc, snapshot, test, testing and trial. This adds one, for labels such as `2.4-field3`:
 
     tmp/main --trial-suffix field examples/trials.csv
 

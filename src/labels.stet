@@ -54,6 +54,13 @@ fn find_trial_words(
   found
 }
 
+// Joins a trial word to what follows it. If that isn't a number, a dash takes the number's place,
+// since strverscmp puts a dash before any digit.
+fn trial_part(word: Str, following: Str) -> Text {
+  rest = trim_separators(following)
+  if rest.get(0) is some(byte) and byte.is_digit() { "{word}{rest}" } else { "{word}-{rest}" }
+}
+
 fn Label.new(text: Str, trial_words: [Text], named_releases: Set<Text>) -> Label {
   claim result.text == text
 
@@ -64,14 +71,12 @@ fn Label.new(text: Str, trial_words: [Text], named_releases: Set<Text>) -> Label
   for (start, end) in found {
     // The first part has to stay as its release is spelled, even if that begins with a separator.
     between = text[from..start]
-    parts.push(
-      if from == 0 { trim_end_separators(between) } else { word + trim_separators(between) }
-    )
+    parts.push(if from == 0 { trim_end_separators(between) } else { trial_part(word, between) })
     word = text[start..end].lower_ascii()
     from = end
   }
 
-  parts.push(word + trim_separators(text[from..]))
+  parts.push(trial_part(word, text[from..]))
   Label { text, parts }
 }
 
