@@ -302,6 +302,30 @@ test "with no suspects, the builds since the fall are reported" with scenarios {
   })
 }
 
+test "after a fall, a new build is tried against the mended one" with scenarios {
+  with_tool(() => {
+    rows = """
+      1.1,epoxy,full,100,40
+      1.2,epoxy,full,100,40
+      1.3,epoxy,full,100,2
+      1.4,,,0,0
+      """
+    expect output_for(rows) == """
+      No suspects yet: the chance of a rise is 50.0%, and it takes 95% to name any.
+      Next trial: drive 1.3 and 1.4 for 100 hours each on floor epoxy with payload full, to look for a rise
+      Cut before 1.3, where the fault became less common
+      Set aside: 1.1 to 1.2 (200 h, 80 faults)
+
+      Build  Hours  Faults  Score  Chance
+      1.3      100       2      -       -  no evidence
+      1.4        0       -      -   50.0%  not driven
+
+      No split can be scored: no floor and payload has both a fault and two builds driven.
+
+      """
+  })
+}
+
 test "the newest stretch with suspects is reported" with scenarios {
   with_tool(() => {
     expect output_for(rows_with([400, 600, 600, 40, 80, 1])) == """
