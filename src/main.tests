@@ -453,6 +453,18 @@ test "a fault that was mended is found in the build where it came back" (
   })
 }
 
+test "once a fault is mended, the next trial drives no build that had it" with scenarios {
+  (bad, good, not_driven) = (each(1..=3), each(1..=3), each(0..=2))
+  if good + not_driven < 2 { return }
+
+  newest = bad + good + not_driven
+  var rows = rows_with(List.filled(bad, 40) + List.filled(good, each(0, 2)))
+  for at in bad + good..newest { rows.add("1.{at + 1},,,0,0\n") }
+  with_tool(() => {
+    expect output_for(rows).lines()[1].starts_with("Next trial: drive 1.{bad + 1} and 1.{newest} ")
+  })
+}
+
 test "a dip that's short of 95% both as a fall and as a rise isn't cut" with scenarios {
   steady = List.filled(5, each(200..205))
   with_tool(() => {

@@ -164,6 +164,11 @@ pub fn Division.new(runs: [Run], build_count: Size, start: Size = 0) -> Division
     if stretch.has_suspects { shown.has_suspects and at <= result.reported }
   }
 
+  // **New builds get tried.** Only suspects take the report, and so the next trial, away from the
+  // builds since the last fall, so long as there are two of them to compare.
+  spec newest = result.stretches[result.stretches.size - 1]
+  claim if not shown.has_suspects and newest.span.size() > 1 { shown.span == newest.span }
+
   // With no suspects anywhere, it's the newest stretch that has two driven builds.
   claim if result.stretches.size > 1 and not shown.has_suspects {
     shown.has_two_driven
