@@ -66,7 +66,7 @@ A fault that was mended would hide its own return, so the builds are cut into st
 
 - All of the builds start as one stretch. A stretch that by itself names suspects, or shows no fall, stays whole. Any other is cut in two at its fall, and each part is treated the same way.
 - A fall is scored as a rise would be if the stretch's builds came newest first. There is one if those chances total 95% or more. The cut goes at the split that scores highest, and the newest of a tie.
-- The report covers the newest stretch that names suspects, or else the newest with two driven builds, and is the one that those builds alone would get. If there's neither, it covers the whole file, and lists no cuts.
+- The report covers the newest stretch that names suspects. If none does, it covers the newest stretch if that has two builds or more, driven or not, or else the newest with two driven builds. It's the report that those builds alone would get. If there's no such stretch, it covers the whole file, and lists no cuts.
 
 A report on one stretch accounts for the others after "Next trial":
 

@@ -362,7 +362,7 @@ test "every cut is listed, and every other stretch" with scenarios {
   })
 }
 
-test "if no stretch has two driven builds, the whole file is reported" with scenarios {
+test "if each stretch is one build, the whole file is reported" with scenarios {
   with_tool(() => {
     expect output_for(rows_with([100, 2])) == """
       No suspects yet: the chance of a rise is <0.1%, and it takes 95% to name any.

@@ -45,6 +45,7 @@ fn PlainStretch.has_two_driven(self) -> Bool {
 pub fn PlainStretch.reported(self) -> PlainStretch {
   all = @cut_up()
   all.last_where(one => one.has_suspects())
+    else all.last_items(1).last_where(one => one.size >= 2)
     else all.last_where(one => one.has_two_driven())
     else self
 }

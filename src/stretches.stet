@@ -108,8 +108,11 @@ fn cut_up(runs: [Run], all_builds: Span, first_cut: Size) -> List<Stretch> {
 }
 
 fn choose_reported(stretches: [Stretch]) -> Size? {
-  stretches.find_last_where(stretch => stretch.has_suspects)
-    else stretches.find_last_where(stretch => stretch.has_two_driven)
+  if stretches.find_last_where(stretch => stretch.has_suspects) is some(at) { return at }
+
+  newest = stretches.size - 1
+  if stretches[newest].span.size() > 1 { return newest }
+  stretches.find_last_where(stretch => stretch.has_two_driven)
 }
 
 // Weighs the builds from `start` on, with no cuts. If that's all of them, no run has to be copied.
@@ -169,8 +172,8 @@ pub fn Division.new(runs: [Run], build_count: Size, start: Size = 0) -> Division
   spec newest = result.stretches[result.stretches.size - 1]
   claim if not shown.has_suspects and newest.span.size() > 1 { shown.span == newest.span }
 
-  // With no suspects anywhere, it's the newest stretch that has two driven builds.
-  claim if result.stretches.size > 1 and not shown.has_suspects {
+  // If there's only one, it's the newest stretch that has two driven builds.
+  claim if not shown.has_suspects and newest.span.size() == 1 {
     shown.has_two_driven
       and not result.stretches[result.reported + 1..].any(stretch => stretch.has_two_driven)
   }

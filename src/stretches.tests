@@ -56,8 +56,8 @@ test "the builds from a later start are divided as if there were no others" {
   expect most_stretches >= 4
 }
 
-test "a build that wasn't driven doesn't make a stretch worth reporting" {
-  runs = [
+test "a build that wasn't driven makes only the newest stretch worth reporting" {
+  runs: List<Run> = [
     run(0, :epoxy_full, 100, 100),
     run(1, :epoxy_full, 100, 100),
     run(2, :epoxy_full, 100, 2),
@@ -66,7 +66,10 @@ test "a build that wasn't driven doesn't make a stretch worth reporting" {
   ]
 
   division = Division(runs, 4)
-  expect division.stretches.map(one => one.span.first) == [0, 2] and division.reported == 0
+  expect division.stretches.map(one => one.span.first) == [0, 2] and division.reported == 1
+
+  longer = Division(runs + [run(4, :epoxy_full, 1000, 0)], 5)
+  expect longer.stretches.map(one => one.span.first) == [0, 2, 4] and longer.reported == 0
 }
 
 test "cutting blames nobody if no condition's rate ever goes up" (
