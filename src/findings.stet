@@ -35,7 +35,7 @@ pub type Finding {
 pub spec fn summed_weight(builds: [Build]) -> Int { builds.sum(build => build.candidate.weight) }
 
 // A span has to hold 95% of all the weight, and can't part a build with no evidence from the next.
-spec fn may_be_named(builds: [Build], no_rise_weight: Int, first: Int, last: Int) -> Bool {
+pub spec fn may_be_named(builds: [Build], no_rise_weight: Int, first: Int, last: Int) -> Bool {
   1 <= first <= last < builds.size
     and (first == 1 or builds[first - 1].candidate.has_evidence)
     and (last == builds.size - 1 or builds[last].candidate.has_evidence)

@@ -26,11 +26,31 @@ fn widened(span: Span, step: Size, builds: [Build]) -> Span {
 }
 
 pub fn suspects(finding: Finding) -> Span? {
+  // **No suspect is dropped,** and there are suspects just when there were before.
+  claim (result is none) == (finding.narrowest is none)
+  claim if result is some(span) and finding.narrowest is some(narrowest) {
+    span.first <= narrowest.first and narrowest.last <= span.last
+  }
+
+  // They still hold 95% of the weight, leave out the oldest build, and have evidence at each end.
+  claim if result is some(span) {
+    findings.may_be_named(finding.builds, finding.no_rise_weight, span.first, span.last)
+  }
+
+  // **They favor a rise by themselves,** and aren't widened if they already did.
+  claim if result is some(span) {
+    span.size() == finding.builds.size - 1 or stands_alone(finding, span)
+  }
+
+  claim if finding.narrowest is some(span) and stands_alone(finding, span) { result == span }
+
   // This one needs no check, since it's what the finding scored, with a chance of 95% or more.
   widest = Span { first: 1, last: finding.builds.size - 1 }
 
   var span = try finding.narrowest, step: Size = 1
   while span != widest and not stands_alone(finding, span) {
+    invariant findings.may_be_named(finding.builds, finding.no_rise_weight, span.first, span.last)
+
     span = widened(span, step, finding.builds)
     step *= 2
   }
