@@ -1,7 +1,6 @@
 # Notes
 
 ## Open questions
-- Should "Set aside: …, as asked" include what bad robots drove on those builds? The ticket for `--since` asks for "all the hours and faults that the file has for those builds", but a bad robot's line already has all of its driving, so that would count it twice, against rule 8. The rule is kept, and the brackets leave out bad robots' driving, as the other "Set aside" lines do.
 - Should a ditto mark with words after it, as in `" but wet`, be refused too? If a later row has a bare `"`, the two read as one note of several lines, and the rows in it vanish, against rule 6. It's accepted, since it's spelled just as a real note is, and those have to stay accepted.
 
 ## Rules that must always hold

@@ -100,6 +100,7 @@ The brackets hold all of the robot's driving. The 40 is its faults in shared gro
 This rule has limits:
 - **A robot needs sound peers to be found.** One that drove alone, or only beside others as bad, stays in. The caution tries just one robot, so two such robots can get a build blamed with no warning.
 - **A caution doesn't say that the robot is bad.** A real rise gets one too, if only one robot drove the newer builds.
+- **A robot that logs no faults can get sound ones set aside,** and a caution can rule the only robot out of the next trial.
 - **A build that harms only some robots looks like bad robots.** If it only upsets one kind of motor, those robots may be set aside, and the build cleared.
 - **A robot is judged on its whole history.** A long good record can hide a wheel that wore lately, and a bad robot's good hours are set aside with the rest.
 - **A robot that's only twice as bad is usually missed,** however long it drives, and can still get a build blamed.
@@ -125,11 +126,15 @@ Naming the file's oldest build changes nothing. It exits with 1 if the build isn
 The examples here are faults in 100 hours of each build.
 
 - **One rise is named in a stretch,** though its size may differ between conditions. A stretch that names suspects isn't cut, so 2, 2, 40, 40, 2, 2, 40, 40 blames the third build, and says nothing of the seventh. To look for a newer rise, start from the last suspect: if those builds are 1.1 to 1.8, `--since 1.3` blames 1.7. For an older one, run it on the builds before the first suspect.
+- **Two rises can still get a build between them blamed,** and a rise of under about 5% isn't seen.
+- **Repeated rows count twice,** and a file that's cut short may be accepted.
+- **Some labels can be misplaced,** such as `2.4-beta-20260105`, `fw-2.4.1.bin` and `1.01`, so check the table's order.
 - **A short dip can be missed.** A fall is judged on all of a stretch's driving on each side. One build with 2 faults, and five on each side with 40, shows neither a fall nor a rise.
 - **The report may not cover the newest builds.** A suspect's fault may since have been mended, and the next trial stays within the reported stretch.
 - **The chances take the cuts as certain,** though they come from the same trials. Each stretch is also another chance of a false alarm.
 - **Faults are taken to be independent,** at a steady rate under each condition. If they come in bursts, as from a bad robot that isn't set aside, the chances are too confident. With five at a time, over a quarter of simulated histories with no rise had suspects.
 - **Each cut has its parts scored again.** A million trials with 256 cuts took 33 seconds. At worst, each cut takes off only a build or two, and the time grows with the square of their number: 4,000 builds with 2,000 cuts took 11 seconds.
+- **Each check of a span scores its trials again.** With most of a million trials in a span that was widened 16 times, that added five seconds.
 
 ## What's proved
 The proofs cover every input for which the program returns an answer. These gaps apply to all of them, and are only tested:
@@ -138,7 +143,7 @@ The proofs cover every input for which the program returns an answer. These gaps
 
 A *condition* is one floor and payload.
 
-**The rows.** Reading the header, and the names and numbers in the cells, is only tested.
+**The rows.** Finding ditto marks is only tested, as is reading the header, and the names and numbers in the cells.
 - No row is dropped. If a file is accepted, it was read to its end, and each CSV row became a trial.
 - Once its rows are read, a file is refused just when it has fewer than two builds or no driving time.
 - Each label is listed as one build. Each trial keeps its own build, condition, robot, hours and faults.
@@ -158,7 +163,7 @@ The rules below are about the trials that are left.
 **The stretches.** Whether and where there's a fall is only tested.
 - Each build is before the start or in just one stretch. Each of those parts has the sums of its own trials, and together they hold every hour and fault.
 - If the builds from the start on name suspects as a whole, they aren't cut. Without `--since`, a file that isn't cut gets the whole file's scores and suspects.
-- Of several stretches, the one reported is the newest that names suspects, or if none does, the newest with two driven builds.
+- Of several stretches, the one reported is the newest that names suspects. If none does, it's the newest stretch if that has two builds or more, and otherwise the newest with two driven builds.
 - The reported stretch has just its own builds, each with its own hours and faults. After a cut or a later start, that its trials still have their own floor, payload and robot is only tested.
 
 The rules below are about the reported stretch, and "oldest" and "newest" mean within it.
@@ -170,27 +175,30 @@ The rules below are about the reported stretch, and "oldest" and "newest" mean w
 - In that table, each row adds up across, and the Total row is the sum of the others. What's used plus what's left out is every hour and fault of the stretch.
 - Each build's Hours and Faults are the sums of its trials.
 
-**The suspects.**
+**The suspects.** How a span is scored by itself, and so whether it favors a rise, is only tested.
 - A build has evidence just when it was driven under a condition that has a fault and another driven build.
 - The suspects hold at least 95% of the chance. The build before them has evidence, unless it's the oldest, and so does the last of them, unless it's the newest. A build that wasn't driven never has evidence.
-- If any span meets that rule, the narrowest is named. Of two that are as narrow, it's the likelier, and then the older.
+- If any span meets that rule, the narrowest is found. Of two that are as narrow, it's the likelier, and then the older.
+- Widening never drops a build of that span, or changes whether there are suspects. If that span favors a rise by itself, it isn't widened.
+- Widening stops only at a span that's been checked and favors a rise by itself, or that has every build but the oldest, and so has the stretch's own chance of 95% or more.
 
-**The next trial.** That it's under the best condition, and long enough, is only tested.
+**The next trial.** The suspects here are those before any widening. That it's under the best condition, and long enough, is only tested.
 - With no suspects, it drives the oldest and newest builds. With one, it drives that build and the one before.
 - With several, it drives a suspect that divides their chance most evenly. It also drives the build before the suspects, if the builds before them total fewer hours than that suspect will have. Likewise it drives the last suspect, if the builds from there on total fewer. Those hours are counted under the trial's condition.
 - It's under a condition that's been driven. It lasts at least an hour, and no longer than that condition's hours so far, rounded up.
 
 ## What's only tested
-- Reading the cells, on generated files that have to read back exactly, and naming a row that can't be used.
+- Reading the cells, on generated files that have to read back exactly, and naming a row that can't be used. With ditto marks typed into any cells, each row has to be read, or the first marked line named.
 - Finding the suffixes, `strverscmp` itself and the sorted order. Generated versions have to come out in the order of their numbers and suffixes.
 - The scores and chances, which use floating point, and so also that the scoring keeps conditions apart. Both are compared with plain models. In simulated histories, under 5% blame a build when nothing changed, and after a fourfold rise, at least 95% of the spans hold the true build. A rise that's barely detectable is placed less well: about 90% of the spans held it, in a simulation run by hand.
+- How far a span is widened, which is compared with a plain model. In drawn histories with no noise, where each floor rises at its own build and by its own amount, some floor's rate has to rise between the build before the printed suspects and the last of them.
 - The falls and the cuts, which are compared with a plain model that turns the builds around. On generated trials, a change of floor or payload, or a build that wasn't driven, is never a fall, and in short histories, a fault that's mended and then clearly comes back is found. In simulation, under 5% of histories with no change are cut, and under 5% with just a fall blame a build.
 - Which robots are bad, their order, their peers' rates and the caution. For drawn fleets, these are compared with a plain model in exact fractions, and the whole report with that of the file with the bad robots' rows at zero. On generated trials, a hard floor, payload or build never makes a robot bad. In simulation, with one robot in twenty ten times as bad, over 40% of histories blame a build without the option, and under 5% with it. With like robots, under 5% have one set aside.
 - That without `--robot-column`, a column of robots changes nothing.
 - That with `--since`, the scores, cuts, caution and next trial are those of the builds from the start on, and the bad robots those of the whole file. Whole reports on generated files and drawn fleets are compared with the plain models.
 - Which condition the next trial is under, that it's long enough, and that it adds no build without need. Following the advice in simulation finds the build of a threefold rise at least 95 times in 100.
 - The report's text, the choice of the split that's shown, and that the command passes each step's answer to the next. For generated files, the verdict, the cuts, what's set aside and both tables are compared with the file's rows and with the scores. The line about the next trial is compared with the advice. The exit codes are tested on fixed files.
-- Size. A script checks the answers for a million trials, of 100,000 builds or 50,000 conditions, with a fall, from a later start, and of a thousand robots. Timed by hand, 100,000 builds take about six seconds if they name suspects uncut, eight if a fall has to be looked for, and twelve with one cut.
+- Size. Scripts check the answers for a million trials, of 100,000 builds or 50,000 conditions, with a fall, with a widened span, from a later start, and of a thousand robots. Timed by hand, 100,000 builds take about six seconds if they name suspects uncut, eight if a fall has to be looked for, and twelve with one cut.
 
 ## What's checked as it runs
 - That the file's totals fit in exact numbers, as it's read.

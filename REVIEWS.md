@@ -1,5 +1,7 @@
 # Reviews
 
+Bugs 1 to 3 have since been fixed, as have the ditto marks and the next trial of builds known to be bad. The owner has left the other behaviors as they are.
+
 ## 2027-01-07, at 56174ce
 Two bugs were found. Each blames the wrong build at 99.9%, with no warning.
 
