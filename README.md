@@ -128,8 +128,10 @@ The examples here are faults in 100 hours of each build.
 - **One rise is named in a stretch,** though its size may differ between conditions. A stretch that names suspects isn't cut, so 2, 2, 40, 40, 2, 2, 40, 40 blames the third build, and says nothing of the seventh. To look for a newer rise, start from the last suspect: if those builds are 1.1 to 1.8, `--since 1.3` blames 1.7. For an older one, run it on the builds before the first suspect.
 - **Two rises can still get a build between them blamed,** and a rise of under about 5% isn't seen.
 - **Repeated rows count twice,** and a file that's cut short may be accepted.
+- **A ditto mark with words after it can lose rows.** `" but wet` is spelled just like the start of a real note of several lines, so it's accepted. If a later row has a bare `"`, the rows after the first mark, up to and including that one, vanish into the note, with no warning.
 - **Some labels can be misplaced,** such as `2.4-beta-20260105`, `fw-2.4.1.bin` and `1.01`, so check the table's order.
 - **A short dip can be missed.** A fall is judged on all of a stretch's driving on each side. One build with 2 faults, and five on each side with 40, shows neither a fall nor a rise.
+- **The next trial can keep missing a rise that was since mended.** With no suspects, it drives only the oldest and newest builds. With 2, 2, 12, 2 and 2, eight trials in a row never drove the third.
 - **The report may not cover the newest builds.** A suspect's fault may since have been mended, and the next trial stays within the reported stretch.
 - **The chances take the cuts as certain,** though they come from the same trials. Each stretch is also another chance of a false alarm.
 - **Faults are taken to be independent,** at a steady rate under each condition. If they come in bursts, as from a bad robot that isn't set aside, the chances are too confident. With five at a time, over a quarter of simulated histories with no rise had suspects.
