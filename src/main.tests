@@ -1,6 +1,7 @@
 // These tests run the real main on a simulated machine.
 import random
 import server/scenarios { CommandResult, run_command, write_file }
+import ./command { header, refused, report_for, robot_header, rows_with, with_tool }
 import ./findings { Finding }
 import ./plain_robots
 import ./plain_stretches { PlainStretch }
@@ -10,32 +11,8 @@ import ./spans { Span }
 import ./tally { Hours }
 import ./trials { Condition }
 
-const header = "build,floor,payload,hours,faults\n"
 const example: [u8] = embed "../examples/trials.csv"
 const example_report: [u8] = embed "../examples/report.txt"
-
-fn with_tool(scene: fn()) { scenarios.run(main, autostart: false, scene) }
-
-fn refused(exit_code: u8, message: Str) -> CommandResult {
-  CommandResult { exit_code, stderr: "whichbuild: {message}\n" }
-}
-
-fn first_line(arguments: Str, rows: Str) -> Text {
-  run_command(arguments, input: "{header}{rows}").stdout.lines()[0]
-}
-
-fn output_for(rows: Str) -> Text {
-  outcome = run_command("", input: "{header}{rows}")
-  expect outcome.exit_code == 0 and outcome.stderr == ""
-  outcome.stdout
-}
-
-// Returns rows for builds 1.1, 1.2 and so on, each driven for 100 hours under one condition.
-fn rows_with(fault_counts: [Int], payload: Str = "full") -> Text {
-  var rows = ""
-  for at, count in fault_counts { rows.add("1.{at + 1},epoxy,{payload},100,{count}\n") }
-  rows
-}
 
 test "the example's report is the same from a file, from standard input and in any order"
     with scenarios {
@@ -52,7 +29,7 @@ test "the example's report is the same from a file, from standard input and in a
 
 test "builds on different floors aren't compared" with scenarios {
   with_tool(() => {
-    expect run_command("", input: "{header}1,epoxy,full,100,1\n2,steel,full,100,90\n").stdout == """
+    expect report_for("{header}1,epoxy,full,100,1\n2,steel,full,100,90\n") == """
       No suspects yet: the chance of a rise is 50.0%, and it takes 95% to name any.
       Next trial: drive 1 and 2 for 36 hours each on floor steel with payload full, to look for a rise
 
@@ -69,7 +46,7 @@ test "builds on different floors aren't compared" with scenarios {
 test "a trial can be of three builds" with scenarios {
   with_tool(() => {
     input = "{header}1,,,0,0\n2,epoxy,full,100000,5000\n3,epoxy,full,8,4\n"
-    expect run_command("", input: input).stdout.lines()[1]
+    expect report_for(input).lines()[1]
       == "Next trial: drive 1, 2 and 3 for 12 hours each on floor epoxy with payload full, to narrow the span"
   })
 }
@@ -77,7 +54,7 @@ test "a trial can be of three builds" with scenarios {
 test "the largest counts are reported exactly" with scenarios {
   with_tool(() => {
     input = "{header}1,a,b,9223372036854.775806,1\n2,a,b,0.000001,9223372036854775806\n"
-    lines = run_command("", input: input).stdout.lines().map(line => line.words().list().join(" "))
+    lines = report_for(input).lines().map(line => line.words().list().join(" "))
     expect lines[0] == "Suspect: 2 (99.9% chance)"
     expect lines.has(
       "Total 9223372036854.775806 1 0.000001 9223372036854775806 9223372036854.775807 9223372036854775807"
@@ -149,15 +126,16 @@ test "a note can have several lines, be a quoted quote, or begin with a comma" w
       Total              200       4    200      80    400      84
 
       """
-    expect run_command("", input: input) == CommandResult { stdout }
+    expect report_for(input) == stdout
   })
 }
 
 test "--trial-suffix adds a word" with scenarios {
   with_tool(() => {
     rows = "1.0,epoxy,full,100,50\n1.0-field2,epoxy,full,100,1\n"
-    expect first_line("", rows).starts_with("No suspects yet")
-    expect first_line("--trial-suffix field", rows) == "Suspect: 1.0 (99.9% chance)"
+    expect report_for(header + rows).starts_with("No suspects yet")
+    expect report_for(header + rows, "--trial-suffix field").lines()[0]
+      == "Suspect: 1.0 (99.9% chance)"
     expect run_command("--trial-suffix field2").exit_code == 2
   })
 }
@@ -170,7 +148,7 @@ test "a prerelease is blamed, and not the release that follows it" with scenario
       2.3,epoxy,full,100,2
       2.3-Testing2,epoxy,full,100,3
       """
-    expect output_for(rows) == """
+    expect report_for(header + rows) == """
       Suspect: 2.4-prerelease (99.9% chance)
       Next trial: drive 2.3 and 2.4-prerelease for 24 hours each on floor epoxy with payload full, to confirm
 
@@ -199,7 +177,7 @@ test "the first beta is blamed, and not the second" with scenarios {
       2.4-beta-arm,epoxy,full,100,40
       2.3-arm,epoxy,full,100,2
       """
-    expect output_for(rows) == """
+    expect report_for(header + rows) == """
       Suspect: 2.4-beta-arm (99.9% chance)
       Next trial: drive 2.3-arm and 2.4-beta-arm for 23 hours each on floor epoxy with payload full, to confirm
 
@@ -222,7 +200,7 @@ test "the first beta is blamed, and not the second" with scenarios {
 
 test "a fall doesn't hide a later rise" with scenarios {
   with_tool(() => {
-    expect output_for(rows_with([100, 100, 2, 2, 40, 40])) == """
+    expect report_for(header + rows_with([100, 100, 2, 2, 40, 40])) == """
       Suspect: 1.5 (99.9% chance)
       Next trial: drive 1.4 and 1.5 for 23 hours each on floor epoxy with payload full, to confirm
       Cut before 1.3, where the fault became less common
@@ -256,7 +234,7 @@ test "a cut goes after a build that wasn't driven" with scenarios {
       1.7,epoxy,full,100,15
       1.8,epoxy,full,100,15
       """
-    expect output_for(rows) == """
+    expect report_for(header + rows) == """
       Suspects: 1.6 to 1.7 (2 builds, 99.8% chance)
       Next trial: drive 1.6 for 45 hours on floor epoxy with payload full, to narrow the span
       Cut before 1.4, where the fault became less common
@@ -281,7 +259,7 @@ test "a cut goes after a build that wasn't driven" with scenarios {
 
 test "with no suspects, the builds since the fall are reported" with scenarios {
   with_tool(() => {
-    expect output_for(rows_with([100, 100, 5, 6, 4])) == """
+    expect report_for(header + rows_with([100, 100, 5, 6, 4])) == """
       No suspects yet: the chance of a rise is 24.2%, and it takes 95% to name any.
       Next trial: drive 1.3 and 1.5 for 300 hours each on floor epoxy with payload full, to look for a rise
       Cut before 1.3, where the fault became less common
@@ -310,7 +288,7 @@ test "after a fall, a new build is tried against the mended one" with scenarios 
       1.3,epoxy,full,100,2
       1.4,,,0,0
       """
-    expect output_for(rows) == """
+    expect report_for(header + rows) == """
       No suspects yet: the chance of a rise is 50.0%, and it takes 95% to name any.
       Next trial: drive 1.3 and 1.4 for 100 hours each on floor epoxy with payload full, to look for a rise
       Cut before 1.3, where the fault became less common
@@ -328,7 +306,7 @@ test "after a fall, a new build is tried against the mended one" with scenarios 
 
 test "the newest stretch with suspects is reported" with scenarios {
   with_tool(() => {
-    expect output_for(rows_with([400, 600, 600, 40, 80, 1])) == """
+    expect report_for(header + rows_with([400, 600, 600, 40, 80, 1])) == """
       Suspect: 1.5 (99.3% chance)
       Next trial: drive 1.4 and 1.5 for 79 hours each on floor epoxy with payload full, to confirm
       Cut before 1.4 and 1.6, where the fault became less common
@@ -352,7 +330,7 @@ test "the newest stretch with suspects is reported" with scenarios {
 test "every cut is listed, and every other stretch" with scenarios {
   with_tool(() => {
     rows = rows_with([8000, 2000, 500, 500, 0]) + "1.1,steel,full,1000.25,7\n"
-    expect output_for(rows).lines()[2..7] == [
+    expect report_for(header + rows).lines()[2..7] == [
       "Cut before 1.2, 1.3 and 1.5, where the fault became less common",
       "Set aside: 1.1 (1100.25 h, 8,007 faults)",
       "Set aside: 1.2 (100 h, 2,000 faults)",
@@ -364,7 +342,7 @@ test "every cut is listed, and every other stretch" with scenarios {
 
 test "if each stretch is one build, the whole file is reported" with scenarios {
   with_tool(() => {
-    expect output_for(rows_with([100, 2])) == """
+    expect report_for(header + rows_with([100, 2])) == """
       No suspects yet: the chance of a rise is <0.1%, and it takes 95% to name any.
       Next trial: drive 1.1 and 1.2 for 62 hours each on floor epoxy with payload full, to look for a rise
 
@@ -390,7 +368,7 @@ test "a move to an easier floor isn't a fall" with scenarios {
       1.3,epoxy,full,100,2
       1.4,epoxy,full,100,3
       """
-    expect output_for(rows) == """
+    expect report_for(header + rows) == """
       No suspects yet: the chance of a rise is 41.1%, and it takes 95% to name any.
       Next trial: drive 1.1 and 1.4 for 32 hours each on floor steel with payload full, to look for a rise
 
@@ -413,7 +391,7 @@ test "a move to an easier floor isn't a fall" with scenarios {
 
 test "a file that names suspects isn't cut at a later fall" with scenarios {
   with_tool(() => {
-    expect output_for(rows_with([2, 2, 40, 40, 2, 2])) == """
+    expect report_for(header + rows_with([2, 2, 40, 40, 2, 2])) == """
       Suspect: 1.3 (99.9% chance)
       Next trial: drive 1.2 and 1.3 for 54 hours each on floor epoxy with payload full, to confirm
 
@@ -448,7 +426,8 @@ test "a fault that was mended is found in the build where it came back" (
 
   until_back: List<Int> = List.filled(before.0, Int(before.1)) + List.filled(mended_for, 10)
   with_tool(() => {
-    verdict = first_line("", rows_with(until_back + List.filled(after.0, Int(after.1))))
+    rows = rows_with(until_back + List.filled(after.0, Int(after.1)))
+    verdict = report_for(header + rows).lines()[0]
     expect verdict.words().get(1) == "1.{until_back.size + 1}"
   })
 }
@@ -461,25 +440,19 @@ test "once a fault is mended, the next trial drives no build that had it" with s
   var rows = rows_with(List.filled(bad, 40) + List.filled(good, each(0, 2)))
   for at in bad + good..newest { rows.add("1.{at + 1},,,0,0\n") }
   with_tool(() => {
-    expect output_for(rows).lines()[1].starts_with("Next trial: drive 1.{bad + 1} and 1.{newest} ")
+    expect report_for(header + rows)
+      .lines()[1]
+      .starts_with("Next trial: drive 1.{bad + 1} and 1.{newest} ")
   })
 }
 
 test "a dip that's short of 95% both as a fall and as a rise isn't cut" with scenarios {
   steady = List.filled(5, each(200..205))
   with_tool(() => {
-    output = output_for(rows_with(steady + [10] + steady))
+    output = report_for(header + rows_with(steady + [10] + steady))
     expect output.starts_with("No suspects yet: the chance of a rise is 94.")
     expect not output.contains("Cut before")
   })
-}
-
-const robot_header = "build,floor,payload,hours,faults,robot\n"
-
-fn robot_output_for(rows: Str) -> Text {
-  outcome = run_command("--robot-column robot", input: "{robot_header}{rows}")
-  expect outcome.exit_code == 0 and outcome.stderr == ""
-  outcome.stdout
 }
 
 test "a bad robot gets a build blamed, unless the column of robots is named" with scenarios {
@@ -494,7 +467,7 @@ test "a bad robot gets a build blamed, unless the column of robots is named" wit
       1.3,epoxy,full,100,40,R7
       1.3,steel,full,20.5,6,R7
       """
-    expect robot_output_for(rows) == """
+    expect report_for(robot_header + rows, "--robot-column robot") == """
       No suspects yet: the chance of a rise is 26.7%, and it takes 95% to name any.
       Next trial: drive 1.1 and 1.3 for 600 hours each on floor epoxy with payload full, to look for a rise, without robot R7
       Bad robot: R7 (120.5 h, 46 faults), set aside for 40 faults where its peers' rates give 2.5
@@ -528,7 +501,7 @@ test "a bad robot gets a build blamed, unless the column of robots is named" wit
       Left out: floor steel with payload full, driven only after the split (20.5 h, 6 faults)
 
       """
-    expect run_command("", input: robot_header + rows) == CommandResult { stdout: blamed }
+    expect report_for(robot_header + rows) == blamed
   })
 }
 
@@ -565,7 +538,7 @@ test "a build that only bad robots drove isn't counted as fault-free" with scena
       Total              300       8    200      42    500      50
 
       """
-    expect run_command("--robot-column UNIT", input: input) == CommandResult { stdout }
+    expect report_for(input, "--robot-column UNIT") == stdout
   })
 }
 
@@ -584,7 +557,7 @@ test "a robot that a worse one hid is found next, and both before any cut" with 
       1.4,epoxy,full,100,20,R1
       1.4,epoxy,full,100,21,R2
       """
-    expect robot_output_for(rows) == """
+    expect report_for(robot_header + rows, "--robot-column robot") == """
       Suspect: 1.4 (99.9% chance)
       Next trial: drive 1.3 and 1.4 for 56 hours each on floor epoxy with payload full, to confirm, without robots R9 and R10
       Bad robot: R9 (110 h, 1,207 faults), set aside for 1,200 faults where its peers' rates give 11.3
@@ -617,7 +590,7 @@ test "a robot with no driving time doesn't raise the bar" with scenarios {
       1.2,,,0,0,D
       1.2,,,0,0,E
       """
-    expect robot_output_for(rows) == """
+    expect report_for(robot_header + rows, "--robot-column robot") == """
       No suspects yet: the chance of a rise is 15.9%, and it takes 95% to name any.
       Next trial: drive 1.1 and 1.2 for 300 hours each on floor epoxy with payload full, to look for a rise, without robot B
       Bad robot: B (100 h, 9 faults), set aside for 9 faults where its peers' rates give 0.0
@@ -645,7 +618,7 @@ test "suspects that rest on one robot get a caution" with scenarios {
       1.3,epoxy,full,100,30,R3
       1.3,steel,full,100,90,R4
       """
-    expect robot_output_for(rows) == """
+    expect report_for(robot_header + rows, "--robot-column robot") == """
       Suspect: 1.3 (99.9% chance)
       Next trial: drive 1.2 and 1.3 for 36 hours each on floor epoxy with payload full, to confirm, without robots R7 and R3
       Bad robot: R7 (50 h, 25 faults), set aside for 25 faults where its peers' rates give 1.5
@@ -682,14 +655,6 @@ test "a column of robots that can't be used prints no report" with scenarios {
   })
 }
 
-fn run_since(label: Str, rows: Str) -> CommandResult {
-  run_command("--since '{label}'", input: "{header}{rows}")
-}
-
-fn run_robots_since(label: Str, rows: Str) -> CommandResult {
-  run_command("--since {label} --robot-column robot", input: "{robot_header}{rows}")
-}
-
 test "--since looks past an old rise" with scenarios {
   with_tool(() => {
     stdout = """
@@ -711,7 +676,7 @@ test "--since looks past an old rise" with scenarios {
 
       """
     rows = rows_with([2, 2, 40, 40, 2, 2, 40, 40], "300kg")
-    expect run_since("1.5", rows) == CommandResult { stdout }
+    expect report_for(header + rows, "--since 1.5") == stdout
   })
 }
 
@@ -738,8 +703,8 @@ test "the builds from the start on can be cut, though the whole file isn't" with
 
       """
     rows = rows_with([1, 800, 800, 2, 2, 40, 40], "300kg")
-    expect run_since("1.2", rows) == CommandResult { stdout }
-    expect not output_for(rows).contains("Cut before")
+    expect report_for(header + rows, "--since 1.2") == stdout
+    expect not report_for(header + rows).contains("Cut before")
   })
 }
 
@@ -773,7 +738,7 @@ test "the start is trimmed like a label, and needn't have been driven" with scen
       """
     write_file("trials.csv", header + rows)
     expect run_command("--since ' 2.10-rc2 ' trials.csv") == CommandResult { stdout }
-    expect run_since("\u{a0}2.10-rc2\t", rows) == CommandResult { stdout }
+    expect report_for(header + rows, "--since '\u{a0}2.10-rc2\t'") == stdout
   })
 }
 
@@ -796,8 +761,8 @@ test "starting from the oldest build changes nothing" with scenarios {
 
       """
     rows = rows_with([2, 2, 40], "300kg")
-    expect run_since("1.1", rows) == CommandResult { stdout }
-    expect output_for(rows) == stdout
+    expect report_for(header + rows, "--since 1.1") == stdout
+    expect report_for(header + rows) == stdout
   })
 }
 
@@ -831,7 +796,7 @@ test "the builds before the start are listed after the lines about robots" with 
       Total              300       7    100      30    400      37
 
       """
-    expect run_robots_since("1.2", rows) == CommandResult { stdout }
+    expect report_for(robot_header + rows, "--since 1.2 --robot-column robot") == stdout
   })
 }
 
@@ -845,19 +810,19 @@ test "a bad robot's driving before the start shows it up, and is counted once" w
       1.4,epoxy,full,20,15,R7
       1.5,,,0,0,
       """
-    expect run_robots_since("1.2", rows).stdout.lines()[2..5] == [
+    expect report_for(robot_header + rows, "--since 1.2 --robot-column robot").lines()[2..5] == [
       "Bad robot: R7 (70 h, 55 faults), set aside for 40 faults where its peers' rates give 1.0",
       "Set aside: 1.1 (100 h, 2 faults), as asked",
       "",
     ]
-    expect run_robots_since("1.4", rows)
+    expect run_command("--since 1.4 --robot-column robot", input: robot_header + rows)
       == refused(1, "can't start from 1.4: no driving is left to weigh from it on")
   })
 }
 
 test "builds before the start are listed even if nobody drove them" with scenarios {
   with_tool(() => {
-    expect run_since("1.1", "1.0,,,0,0\n" + rows_with([2, 40])).stdout.lines()[2]
+    expect report_for("{header}1.0,,,0,0\n{rows_with([2, 40])}", "--since 1.1").lines()[2]
       == "Set aside: 1.0 (0 h, 0 faults), as asked"
   })
 }
@@ -865,16 +830,16 @@ test "builds before the start are listed even if nobody drove them" with scenari
 test "a start that can't be used is named, and prints no report" with scenarios {
   with_tool(() => {
     rows = rows_with([2, 2, 40], "300kg")
-    expect run_since("1.2.0", rows)
+    expect run_command("--since 1.2.0", input: header + rows)
       == refused(1, "can't start from 1.2.0: it isn't a build in the file")
-    expect run_since("1.3", rows) == refused(
+    expect run_command("--since 1.3", input: header + rows) == refused(
       1,
       "can't start from 1.3: it's the newest build, so there's none to compare it with",
     )
-    expect run_since("1.4", rows + "1.4,,,0,0\n1.5,,,0,0\n")
+    expect run_command("--since 1.4", input: header + rows + "1.4,,,0,0\n1.5,,,0,0\n")
       == refused(1, "can't start from 1.4: no driving is left to weigh from it on")
     for blank in ["", " ", "\u{a0}"] {
-      outcome = run_since(blank, rows)
+      outcome = run_command("--since '{blank}'", input: header + rows)
       expect outcome.exit_code == 2 and outcome.stdout == ""
       expect outcome.stderr.contains("can't be blank")
     }
@@ -882,13 +847,14 @@ test "a start that can't be used is named, and prints no report" with scenarios 
 }
 
 test "a file that can't be used is refused for that, whatever the start" with scenarios {
-  label = each("1.1", "1.2", "9")
+  since = each("--since 1.1", "--since 1.2", "--since 9")
   with_tool(() => {
-    expect run_since(label, "1.0,epoxy,full,0,1\n" + rows_with([2, 40]))
+    expect run_command(since, input: "{header}1.0,epoxy,full,0,1\n" + rows_with([2, 40]))
       == refused(1, "line 2: there are faults but no driving time")
-    expect run_since(label, rows_with([2]))
+    expect run_command(since, input: header + rows_with([2]))
       == refused(1, "there have to be at least two builds to compare")
-    expect run_since(label, "1.1,,,0,0\n1.2,,,0,0\n") == refused(1, "no build has any driving time")
+    expect run_command(since, input: "{header}1.1,,,0,0\n1.2,,,0,0\n")
+      == refused(1, "no build has any driving time")
   })
 }
 
@@ -902,7 +868,7 @@ test "a build between two rises isn't blamed alone" with scenarios {
       1.3,steel,full,200,4
       1.4,steel,full,1000,100
       """
-    expect output_for(rows) == """
+    expect report_for(header + rows) == """
       Suspects: 1.2 to 1.4 (3 builds, 99.9% chance)
       Next trial: drive 1.2 and 1.3 for 232 hours each on floor steel with payload full, to narrow the span
 
@@ -945,7 +911,7 @@ test "a build whose faults doubled isn't cleared by steeper rises elsewhere" wit
       1.1,tile,full,1000,20
       1.3,tile,full,1000,200
       """
-    expect output_for(rows) == """
+    expect report_for(header + rows) == """
       Suspects: 1.2 to 1.3 (2 builds, 99.9% chance)
       Next trial: drive 1.2 and 1.3 for 58 hours each on floor epoxy with payload full, to narrow the span
 
@@ -1008,7 +974,7 @@ test "a widened span goes on past a build that wasn't driven" with scenarios {
       Total             2700      70   2700     254   5400     324
 
       """
-    expect run_since("1.1", rows) == CommandResult { stdout }
+    expect report_for(header + rows, "--since 1.1") == stdout
   })
 }
 
@@ -1025,7 +991,7 @@ test "a span is widened within the reported stretch, and without bad robots" wit
       1.3,steel,full,200,4,R1
       1.4,steel,full,1000,100,R1
       """
-    expect robot_output_for(rows).lines()[..5] == [
+    expect report_for(robot_header + rows, "--robot-column robot").lines()[..5] == [
       "Suspects: 1.2 to 1.4 (3 builds, 99.9% chance)",
       "Next trial: drive 1.2 and 1.3 for 232 hours each on floor steel with payload full, to narrow the span, without robots R7 and R1",
       "Bad robot: R7 (100 h, 200 faults), set aside for 200 faults where its peers' rates give 10.0",
@@ -1037,9 +1003,8 @@ test "a span is widened within the reported stretch, and without bad robots" wit
 
 // The rest of this file checks whole reports against the rows that they came from.
 
-// Returns the report's summary, its table of builds and its split, as lines with single spaces.
 // Every build is listed in the file, so a run's position is its place in the report.
-fn report_of(runs: [Run], option: Str = "") -> List<List<Text>> {
+fn file_of(runs: [Run]) -> Text {
   var input: Text = robot_header
   for run in runs {
     (place, counts) = (run.condition, run.tally)
@@ -1048,9 +1013,13 @@ fn report_of(runs: [Run], option: Str = "") -> List<List<Text>> {
   }
 
   for name in names { input.add("{name},,,0,0,\n") }
-  outcome = run_command("--trial-suffix field {option}", input: input)
-  expect outcome.exit_code == 0 and outcome.stderr == ""
-  outcome.stdout.split_text("\n\n")
+  input
+}
+
+// Returns the report's summary, its table of builds and its split, as lines with single spaces.
+fn printed_parts(runs: [Run], option: Str = "") -> List<List<Text>> {
+  report_for(file_of(runs), "--trial-suffix field {option}")
+    .split_text("\n\n")
     .map(part => part.lines().map(line => line.words().list().join(" ")))
 }
 
@@ -1231,7 +1200,7 @@ fn plain_asked_lines(runs: [Run], start: Size) -> List<Text> {
 
 fn expect_report(runs: [Run], start: Size = 0) {
   [summary, builds, split] =
-    report_of(runs, since_option(start)) else panic("a report has three parts")
+    printed_parts(runs, since_option(start)) else panic("a report has three parts")
   whole = PlainStretch { first: 0, size: build_count, runs }.since(start)
   shown = whole.reported()
   labels = names[shown.first..shown.first + shown.size]
@@ -1299,7 +1268,7 @@ fn plain_robot_report(runs: [Run], start: Size = 0) -> List<List<Text>> {
     lines.push("Caution: without robot {name}, these builds would have no suspects")
   }
 
-  var report = report_of(kept, since_option(start))
+  var report = printed_parts(kept, since_option(start))
   report[0][1] += match robot_names {
     [] => ""
     [only] => ", without robot {only}"
@@ -1324,7 +1293,7 @@ test "the report on a fleet is that of the file without its bad robots' driving"
   with_tool(() => {
     for _ in 0..150 {
       runs = samples.fleet_history(edit rng)
-      report = report_of(runs, "--robot-column robot")
+      report = printed_parts(runs, "--robot-column robot")
       expect report == plain_robot_report(runs)
       if report[0].any(line => line.starts_with("Cut before")) {
         cautions_with_cuts += report[0].count(line => line.starts_with("Caution"))
@@ -1345,7 +1314,7 @@ test "from a later start, a fleet has the whole file's bad robots and its own ca
       bad = plain_robots.bad_robots(runs).map(robot => robot.name)
       if not is_driven_from(plain_robots.zeroed(runs, bad), start) { continue }
 
-      report = report_of(runs, "--robot-column robot {since_option(start)}")
+      report = printed_parts(runs, "--robot-column robot {since_option(start)}")
       expect report == plain_robot_report(runs, start)
       cautions += report[0].count(line => line.starts_with("Caution"))
       cuts += report[0].count(line => line.starts_with("Cut before"))
@@ -1394,7 +1363,7 @@ test "wherever rates rise, one of them rose among the suspects" with scenarios {
       runs = uneven_rises(edit rng)
       if not is_driven_from(runs, 0) { continue }
 
-      (first, last) = named_suspects(report_of(runs)[0][0], names) else continue
+      (first, last) = named_suspects(printed_parts(runs)[0][0], names) else continue
       named += 1
       if not has_a_rise(runs.filter(run => first - 1 <= run.build <= last)) { wrong += 1 }
     }
