@@ -1,4 +1,5 @@
-// These tests run the real main on a simulated machine.
+// The command's input, its exit codes and its plainest reports. Each feature's reports are in a
+// file of their own, such as main_cuts.tests.
 import random
 import server/scenarios { CommandResult, run_command, write_file }
 import ./command { header, refused, report_for, robot_header, rows_with, with_tool }
@@ -127,877 +128,6 @@ test "a note can have several lines, be a quoted quote, or begin with a comma" w
 
       """
     expect report_for(input) == stdout
-  })
-}
-
-test "--trial-suffix adds a word" with scenarios {
-  with_tool(() => {
-    rows = "1.0,epoxy,full,100,50\n1.0-field2,epoxy,full,100,1\n"
-    expect report_for(header + rows).starts_with("No suspects yet")
-    expect report_for(header + rows, "--trial-suffix field").lines()[0]
-      == "Suspect: 1.0 (99.9% chance)"
-    expect run_command("--trial-suffix field2").exit_code == 2
-  })
-}
-
-test "a prerelease is blamed, and not the release that follows it" with scenarios {
-  with_tool(() => {
-    rows = """
-      2.4,epoxy,full,100,40
-      2.4-prerelease,epoxy,full,100,41
-      2.3,epoxy,full,100,2
-      2.3-Testing2,epoxy,full,100,3
-      """
-    expect report_for(header + rows) == """
-      Suspect: 2.4-prerelease (99.9% chance)
-      Next trial: drive 2.3 and 2.4-prerelease for 24 hours each on floor epoxy with payload full, to confirm
-
-      Build           Hours  Faults  Score  Chance
-      2.3-Testing2      100       3      -       -
-      2.3               100       2    5.8   <0.1%
-      2.4-prerelease    100      41   16.7   99.9%  suspect
-      2.4               100      40    3.2   <0.1%
-
-      The split just before 2.4-prerelease scores highest:
-                      Before          After           Used
-      Floor  Payload   hours  faults  hours  faults  hours  faults
-      epoxy  full        200       5    200      81    400      86
-      Total              200       5    200      81    400      86
-
-      """
-  })
-}
-
-test "the first beta is blamed, and not the second" with scenarios {
-  with_tool(() => {
-    rows = """
-      2.4-arm,epoxy,full,100,40
-      2.4-beta2-arm,epoxy,full,100,40
-      2.4-beta.3-arm,epoxy,full,100,40
-      2.4-beta-arm,epoxy,full,100,40
-      2.3-arm,epoxy,full,100,2
-      """
-    expect report_for(header + rows) == """
-      Suspect: 2.4-beta-arm (99.9% chance)
-      Next trial: drive 2.3-arm and 2.4-beta-arm for 23 hours each on floor epoxy with payload full, to confirm
-
-      Build           Hours  Faults  Score  Chance
-      2.3-arm           100       2      -       -
-      2.4-beta-arm      100      40   11.5   99.9%  suspect
-      2.4-beta2-arm     100      40    2.3   <0.1%
-      2.4-beta.3-arm    100      40    0.6   <0.1%
-      2.4-arm           100      40   -0.1   <0.1%
-
-      The split just before 2.4-beta-arm scores highest:
-                      Before          After           Used
-      Floor  Payload   hours  faults  hours  faults  hours  faults
-      epoxy  full        100       2    400     160    500     162
-      Total              100       2    400     160    500     162
-
-      """
-  })
-}
-
-test "a fall doesn't hide a later rise" with scenarios {
-  with_tool(() => {
-    expect report_for(header + rows_with([100, 100, 2, 2, 40, 40])) == """
-      Suspect: 1.5 (99.9% chance)
-      Next trial: drive 1.4 and 1.5 for 23 hours each on floor epoxy with payload full, to confirm
-      Cut before 1.3, where the fault became less common
-      Set aside: 1.1 to 1.2 (200 h, 200 faults)
-
-      Build  Hours  Faults  Score  Chance
-      1.3      100       2      -       -
-      1.4      100       2    6.7   <0.1%
-      1.5      100      40   17.4   99.9%  suspect
-      1.6      100      40    3.5   <0.1%
-
-      The split just before 1.5 scores highest:
-                      Before          After           Used
-      Floor  Payload   hours  faults  hours  faults  hours  faults
-      epoxy  full        200       4    200      80    400      84
-      Total              200       4    200      80    400      84
-
-      """
-  })
-}
-
-test "a cut goes after a build that wasn't driven" with scenarios {
-  with_tool(() => {
-    rows = """
-      1.1,epoxy,full,100,100
-      1.2,epoxy,full,100,100
-      1.3,,,0,0
-      1.4,epoxy,full,100,2
-      1.5,epoxy,full,100,2
-      1.6,,,0,0
-      1.7,epoxy,full,100,15
-      1.8,epoxy,full,100,15
-      """
-    expect report_for(header + rows) == """
-      Suspects: 1.6 to 1.7 (2 builds, 99.8% chance)
-      Next trial: drive 1.6 for 45 hours on floor epoxy with payload full, to narrow the span
-      Cut before 1.4, where the fault became less common
-      Set aside: 1.1 to 1.3 (200 h, 200 faults)
-
-      Build  Hours  Faults  Score  Chance
-      1.4      100       2      -       -
-      1.5      100       2    1.4   <0.1%
-      1.6        0       -    4.2   49.9%  suspect, not driven
-      1.7      100      15    4.2   49.9%  suspect
-      1.8      100      15    0.7   <0.1%
-
-      The split just before 1.7 scores highest:
-                      Before          After           Used
-      Floor  Payload   hours  faults  hours  faults  hours  faults
-      epoxy  full        200       4    200      30    400      34
-      Total              200       4    200      30    400      34
-
-      """
-  })
-}
-
-test "with no suspects, the builds since the fall are reported" with scenarios {
-  with_tool(() => {
-    expect report_for(header + rows_with([100, 100, 5, 6, 4])) == """
-      No suspects yet: the chance of a rise is 24.2%, and it takes 95% to name any.
-      Next trial: drive 1.3 and 1.5 for 300 hours each on floor epoxy with payload full, to look for a rise
-      Cut before 1.3, where the fault became less common
-      Set aside: 1.1 to 1.2 (200 h, 200 faults)
-
-      Build  Hours  Faults  Score  Chance
-      1.3      100       5      -       -
-      1.4      100       6   -0.4   14.1%
-      1.5      100       4   -0.6   10.0%
-
-      The split just before 1.4 scores highest:
-                      Before          After           Used
-      Floor  Payload   hours  faults  hours  faults  hours  faults
-      epoxy  full        100       5    200      10    300      15
-      Total              100       5    200      10    300      15
-
-      """
-  })
-}
-
-test "after a fall, a new build is tried against the mended one" with scenarios {
-  with_tool(() => {
-    rows = """
-      1.1,epoxy,full,100,40
-      1.2,epoxy,full,100,40
-      1.3,epoxy,full,100,2
-      1.4,,,0,0
-      """
-    expect report_for(header + rows) == """
-      No suspects yet: the chance of a rise is 50.0%, and it takes 95% to name any.
-      Next trial: drive 1.3 and 1.4 for 100 hours each on floor epoxy with payload full, to look for a rise
-      Cut before 1.3, where the fault became less common
-      Set aside: 1.1 to 1.2 (200 h, 80 faults)
-
-      Build  Hours  Faults  Score  Chance
-      1.3      100       2      -       -  no evidence
-      1.4        0       -      -   50.0%  not driven
-
-      No split can be scored: no floor and payload has both a fault and two builds driven.
-
-      """
-  })
-}
-
-test "the newest stretch with suspects is reported" with scenarios {
-  with_tool(() => {
-    expect report_for(header + rows_with([400, 600, 600, 40, 80, 1])) == """
-      Suspect: 1.5 (99.3% chance)
-      Next trial: drive 1.4 and 1.5 for 79 hours each on floor epoxy with payload full, to confirm
-      Cut before 1.4 and 1.6, where the fault became less common
-      Set aside: 1.1 to 1.3 (300 h, 1,600 faults), which has suspects too
-      Set aside: 1.6 (100 h, 1 fault)
-
-      Build  Hours  Faults  Score  Chance
-      1.4      100      40      -       -
-      1.5      100      80    2.2   99.3%  suspect
-
-      The split just before 1.5 scores highest:
-                      Before          After           Used
-      Floor  Payload   hours  faults  hours  faults  hours  faults
-      epoxy  full        100      40    100      80    200     120
-      Total              100      40    100      80    200     120
-
-      """
-  })
-}
-
-test "every cut is listed, and every other stretch" with scenarios {
-  with_tool(() => {
-    rows = rows_with([8000, 2000, 500, 500, 0]) + "1.1,steel,full,1000.25,7\n"
-    expect report_for(header + rows).lines()[2..7] == [
-      "Cut before 1.2, 1.3 and 1.5, where the fault became less common",
-      "Set aside: 1.1 (1100.25 h, 8,007 faults)",
-      "Set aside: 1.2 (100 h, 2,000 faults)",
-      "Set aside: 1.5 (100 h, 0 faults)",
-      "",
-    ]
-  })
-}
-
-test "if each stretch is one build, the whole file is reported" with scenarios {
-  with_tool(() => {
-    expect report_for(header + rows_with([100, 2])) == """
-      No suspects yet: the chance of a rise is <0.1%, and it takes 95% to name any.
-      Next trial: drive 1.1 and 1.2 for 62 hours each on floor epoxy with payload full, to look for a rise
-
-      Build  Hours  Faults  Score  Chance
-      1.1      100     100      -       -
-      1.2      100       2   -3.0   <0.1%
-
-      The split just before 1.2 scores highest:
-                      Before          After           Used
-      Floor  Payload   hours  faults  hours  faults  hours  faults
-      epoxy  full        100     100    100       2    200     102
-      Total              100     100    100       2    200     102
-
-      """
-  })
-}
-
-test "a move to an easier floor isn't a fall" with scenarios {
-  with_tool(() => {
-    rows = """
-      1.1,steel,full,100,100
-      1.2,steel,full,100,100
-      1.3,epoxy,full,100,2
-      1.4,epoxy,full,100,3
-      """
-    expect report_for(header + rows) == """
-      No suspects yet: the chance of a rise is 41.1%, and it takes 95% to name any.
-      Next trial: drive 1.1 and 1.4 for 32 hours each on floor steel with payload full, to look for a rise
-
-      Build  Hours  Faults  Score  Chance
-      1.1      100     100      -       -
-      1.2      100     100   -0.5    6.9%
-      1.3      100       2      -   19.6%
-      1.4      100       3   -0.1   14.6%
-
-      The split just before 1.4 scores highest:
-                      Before          After           Used
-      Floor  Payload   hours  faults  hours  faults  hours  faults
-      epoxy  full        100       2    100       3    200       5
-      Total              100       2    100       3    200       5
-      Left out: floor steel with payload full, driven only before the split (200 h, 200 faults)
-
-      """
-  })
-}
-
-test "a file that names suspects isn't cut at a later fall" with scenarios {
-  with_tool(() => {
-    expect report_for(header + rows_with([2, 2, 40, 40, 2, 2])) == """
-      Suspect: 1.3 (99.9% chance)
-      Next trial: drive 1.2 and 1.3 for 54 hours each on floor epoxy with payload full, to confirm
-
-      Build  Hours  Faults  Score  Chance
-      1.1      100       2      -       -
-      1.2      100       2    3.6   <0.1%
-      1.3      100      40    8.9   99.9%  suspect
-      1.4      100      40   -0.7   <0.1%
-      1.5      100       2   -2.0   <0.1%
-      1.6      100       2   -1.4   <0.1%
-
-      The split just before 1.3 scores highest:
-                      Before          After           Used
-      Floor  Payload   hours  faults  hours  faults  hours  faults
-      epoxy  full        200       4    400      84    600      88
-      Total              200       4    400      84    600      88
-
-      """
-  })
-}
-
-type Length = Int where 1 <= it <= 5
-type Level = Int where 200 <= it <= 5000
-
-test "a fault that was mended is found in the build where it came back" (
-  before: (Length, Level),
-  mended_for: Length,
-  after: (Length, Level),
-) with scenarios {
-  // The rule doesn't see these faintest dips, which the next test has.
-  if mended_for == 1 and before == after and before.0 == 5 and before.1 <= 204 { return }
-
-  until_back: List<Int> = List.filled(before.0, Int(before.1)) + List.filled(mended_for, 10)
-  with_tool(() => {
-    rows = rows_with(until_back + List.filled(after.0, Int(after.1)))
-    verdict = report_for(header + rows).lines()[0]
-    expect verdict.words().get(1) == "1.{until_back.size + 1}"
-  })
-}
-
-test "once a fault is mended, the next trial drives no build that had it" with scenarios {
-  (bad, good, not_driven) = (each(1..=3), each(1..=3), each(0..=2))
-  if good + not_driven < 2 { return }
-
-  newest = bad + good + not_driven
-  var rows = rows_with(List.filled(bad, 40) + List.filled(good, each(0, 2)))
-  for at in bad + good..newest { rows.add("1.{at + 1},,,0,0\n") }
-  with_tool(() => {
-    expect report_for(header + rows)
-      .lines()[1]
-      .starts_with("Next trial: drive 1.{bad + 1} and 1.{newest} ")
-  })
-}
-
-test "a dip that's short of 95% both as a fall and as a rise isn't cut" with scenarios {
-  steady = List.filled(5, each(200..205))
-  with_tool(() => {
-    output = report_for(header + rows_with(steady + [10] + steady))
-    expect output.starts_with("No suspects yet: the chance of a rise is 94.")
-    expect not output.contains("Cut before")
-  })
-}
-
-test "a bad robot gets a build blamed, unless the column of robots is named" with scenarios {
-  with_tool(() => {
-    rows = """
-      1.1,epoxy,full,100,3,R1
-      1.1,epoxy,full,100,2,R2
-      1.2,epoxy,full,100,2,R1
-      1.2,epoxy,full,100,3,R2
-      1.3,epoxy,full,100,3,R1
-      1.3,epoxy,full,100,2,R2
-      1.3,epoxy,full,100,40,R7
-      1.3,steel,full,20.5,6,R7
-      """
-    expect report_for(robot_header + rows, "--robot-column robot") == """
-      No suspects yet: the chance of a rise is 26.7%, and it takes 95% to name any.
-      Next trial: drive 1.1 and 1.3 for 600 hours each on floor epoxy with payload full, to look for a rise, without robot R7
-      Bad robot: R7 (120.5 h, 46 faults), set aside for 40 faults where its peers' rates give 2.5
-
-      Build  Hours  Faults  Score  Chance
-      1.1      200       5      -       -
-      1.2      200       5   -0.4   13.7%
-      1.3      200       5   -0.4   13.0%
-
-      The split just before 1.2 scores highest:
-                      Before          After           Used
-      Floor  Payload   hours  faults  hours  faults  hours  faults
-      epoxy  full        200       5    400      10    600      15
-      Total              200       5    400      10    600      15
-
-      """
-    blamed = """
-      Suspect: 1.3 (99.9% chance)
-      Next trial: drive 1.2 and 1.3 for 104 hours each on floor epoxy with payload full, to confirm
-
-      Build  Hours  Faults  Score  Chance
-      1.1      200       5      -       -
-      1.2      200       5    2.2   <0.1%
-      1.3    320.5      51    6.8   99.9%  suspect
-
-      The split just before 1.3 scores highest:
-                      Before          After           Used
-      Floor  Payload   hours  faults  hours  faults  hours  faults
-      epoxy  full        400      10    300      45    700      55
-      Total              400      10    300      45    700      55
-      Left out: floor steel with payload full, driven only after the split (20.5 h, 6 faults)
-
-      """
-    expect report_for(robot_header + rows) == blamed
-  })
-}
-
-test "a build that only bad robots drove isn't counted as fault-free" with scenarios {
-  with_tool(() => {
-    input = """
-      build,floor,payload,hours,faults, Unit\u{20}
-      2.8,epoxy,full,100,2,amr-1
-      2.8,epoxy,full,100,3,amr-2
-      2.9,epoxy,full,100,3,amr-1
-      2.9,epoxy,full,50,30,amr-3
-      2.9,epoxy,full,50,30,amr-3
-      2.10-rc1,epoxy,full,80,0,amr-3
-      2.10-rc2,,,0,0,
-      2.10,epoxy,full,100,20,amr-1
-      2.10,epoxy,full,100,22,amr-2
-      """
-    stdout = """
-      Suspects: 2.10-rc1 to 2.10 (3 builds, 99.9% chance)
-      Next trial: drive 2.10-rc1 for 32 hours on floor epoxy with payload full, to narrow the span, without robot amr-3
-      Bad robot: amr-3 (180 h, 60 faults), set aside for 60 faults where its peers' rates give 3.0
-
-      Build     Hours  Faults  Score  Chance
-      2.8         200       5      -       -
-      2.9         100       3    4.2   <0.1%
-      2.10-rc1      0       -    8.1   33.3%  suspect, driven only by bad robots
-      2.10-rc2      0       -    8.1   33.3%  suspect, not driven
-      2.10        200      42    8.1   33.3%  suspect
-
-      The split just before 2.10 scores highest:
-                      Before          After           Used
-      Floor  Payload   hours  faults  hours  faults  hours  faults
-      epoxy  full        300       8    200      42    500      50
-      Total              300       8    200      42    500      50
-
-      """
-    expect report_for(input, "--robot-column UNIT") == stdout
-  })
-}
-
-test "a robot that a worse one hid is found next, and both before any cut" with scenarios {
-  with_tool(() => {
-    rows = """
-      1.1,epoxy,full,100,100,R1
-      1.1,epoxy,full,100,100,R2
-      1.1,steel,full,10,7,R9
-      1.2,epoxy,full,100,2,R1
-      1.2,epoxy,full,100,2,R2
-      1.2,epoxy,full,100,30,R10
-      1.2,epoxy,full,100,1200,R9
-      1.3,epoxy,full,100,2,R1
-      1.3,epoxy,full,100,2,R2
-      1.4,epoxy,full,100,20,R1
-      1.4,epoxy,full,100,21,R2
-      """
-    expect report_for(robot_header + rows, "--robot-column robot") == """
-      Suspect: 1.4 (99.9% chance)
-      Next trial: drive 1.3 and 1.4 for 56 hours each on floor epoxy with payload full, to confirm, without robots R9 and R10
-      Bad robot: R9 (110 h, 1,207 faults), set aside for 1,200 faults where its peers' rates give 11.3
-      Bad robot: R10 (100 h, 30 faults), set aside for 30 faults where its peers' rates give 2.0
-      Cut before 1.2, where the fault became less common
-      Set aside: 1.1 (200 h, 200 faults)
-
-      Build  Hours  Faults  Score  Chance
-      1.2      200       4      -       -
-      1.3      200       4    3.2   <0.1%
-      1.4      200      41   10.6   99.9%  suspect
-
-      The split just before 1.4 scores highest:
-                      Before          After           Used
-      Floor  Payload   hours  faults  hours  faults  hours  faults
-      epoxy  full        400       8    200      41    600      49
-      Total              400       8    200      41    600      49
-
-      """
-  })
-}
-
-test "a robot with no driving time doesn't raise the bar" with scenarios {
-  with_tool(() => {
-    rows = """
-      1.1,epoxy,full,100,8,A
-      1.1,epoxy,full,100,0,C
-      1.2,epoxy,full,100,9,B
-      1.2,epoxy,full,100,0,C
-      1.2,,,0,0,D
-      1.2,,,0,0,E
-      """
-    expect report_for(robot_header + rows, "--robot-column robot") == """
-      No suspects yet: the chance of a rise is 15.9%, and it takes 95% to name any.
-      Next trial: drive 1.1 and 1.2 for 300 hours each on floor epoxy with payload full, to look for a rise, without robot B
-      Bad robot: B (100 h, 9 faults), set aside for 9 faults where its peers' rates give 0.0
-
-      Build  Hours  Faults  Score  Chance
-      1.1      200       8      -       -
-      1.2      100       0   -0.7   15.9%
-
-      The split just before 1.2 scores highest:
-                      Before          After           Used
-      Floor  Payload   hours  faults  hours  faults  hours  faults
-      epoxy  full        200       8    100       0    300       8
-      Total              200       8    100       0    300       8
-
-      """
-  })
-}
-
-test "suspects that rest on one robot get a caution" with scenarios {
-  with_tool(() => {
-    rows = """
-      1.1,epoxy,full,100,3,R1
-      1.1,epoxy,full,50,25,R7
-      1.2,epoxy,full,100,2,R2
-      1.3,epoxy,full,100,30,R3
-      1.3,steel,full,100,90,R4
-      """
-    expect report_for(robot_header + rows, "--robot-column robot") == """
-      Suspect: 1.3 (99.9% chance)
-      Next trial: drive 1.2 and 1.3 for 36 hours each on floor epoxy with payload full, to confirm, without robots R7 and R3
-      Bad robot: R7 (50 h, 25 faults), set aside for 25 faults where its peers' rates give 1.5
-      Caution: without robot R3, these builds would have no suspects
-
-      Build  Hours  Faults  Score  Chance
-      1.1      100       3      -       -
-      1.2      100       2    2.1   <0.1%
-      1.3      200     120    8.1   99.9%  suspect
-
-      The split just before 1.3 scores highest:
-                      Before          After           Used
-      Floor  Payload   hours  faults  hours  faults  hours  faults
-      epoxy  full        200       5    100      30    300      35
-      Total              200       5    100      30    300      35
-      Left out: floor steel with payload full, driven only after the split (100 h, 90 faults)
-
-      """
-  })
-}
-
-test "a column of robots that can't be used prints no report" with scenarios {
-  with_tool(() => {
-    input = "{robot_header}1.1,epoxy,full,100,3,R1\n1.2,epoxy,full,100,30, \n"
-    expect run_command("--robot-column robot", input: input)
-      == refused(1, "line 3: the robot is blank")
-    expect run_command("--robot-column unit", input: input)
-      == refused(1, "line 1: there's no column named unit")
-    for name in ["Floor", "''", "' '"] {
-      outcome = run_command("--robot-column {name}", input: input)
-      expect outcome.exit_code == 2 and outcome.stdout == ""
-      expect outcome.stderr.contains("can't be blank, or one of the five usual columns")
-    }
-  })
-}
-
-test "--since looks past an old rise" with scenarios {
-  with_tool(() => {
-    stdout = """
-      Suspect: 1.7 (99.9% chance)
-      Next trial: drive 1.6 and 1.7 for 23 hours each on floor epoxy with payload 300kg, to confirm
-      Set aside: 1.1 to 1.4 (400 h, 84 faults), as asked
-
-      Build  Hours  Faults  Score  Chance
-      1.5      100       2      -       -
-      1.6      100       2    6.7   <0.1%
-      1.7      100      40   17.4   99.9%  suspect
-      1.8      100      40    3.5   <0.1%
-
-      The split just before 1.7 scores highest:
-                      Before          After           Used
-      Floor  Payload   hours  faults  hours  faults  hours  faults
-      epoxy  300kg       200       4    200      80    400      84
-      Total              200       4    200      80    400      84
-
-      """
-    rows = rows_with([2, 2, 40, 40, 2, 2, 40, 40], "300kg")
-    expect report_for(header + rows, "--since 1.5") == stdout
-  })
-}
-
-test "the builds from the start on can be cut, though the whole file isn't" with scenarios {
-  with_tool(() => {
-    stdout = """
-      Suspect: 1.6 (99.9% chance)
-      Next trial: drive 1.5 and 1.6 for 23 hours each on floor epoxy with payload 300kg, to confirm
-      Set aside: 1.1 (100 h, 1 fault), as asked
-      Cut before 1.4, where the fault became less common
-      Set aside: 1.2 to 1.3 (200 h, 1,600 faults)
-
-      Build  Hours  Faults  Score  Chance
-      1.4      100       2      -       -
-      1.5      100       2    6.7   <0.1%
-      1.6      100      40   17.4   99.9%  suspect
-      1.7      100      40    3.5   <0.1%
-
-      The split just before 1.6 scores highest:
-                      Before          After           Used
-      Floor  Payload   hours  faults  hours  faults  hours  faults
-      epoxy  300kg       200       4    200      80    400      84
-      Total              200       4    200      80    400      84
-
-      """
-    rows = rows_with([1, 800, 800, 2, 2, 40, 40], "300kg")
-    expect report_for(header + rows, "--since 1.2") == stdout
-    expect not report_for(header + rows).contains("Cut before")
-  })
-}
-
-test "the start is trimmed like a label, and needn't have been driven" with scenarios {
-  with_tool(() => {
-    rows = """
-      2.10,epoxy,300kg,100,30
-      2.9,epoxy,300kg,120.5,1200
-      2.10-rc2,,,0,0
-      2.10-rc1,steel,300kg,30.25,4
-      2.10-rc10,epoxy,300kg,100,2
-      2.11,epoxy,300kg,50,16
-      """
-    stdout = """
-      Suspect: 2.10 (99.9% chance)
-      Next trial: drive 2.10-rc10 and 2.10 for 32 hours each on floor epoxy with payload 300kg, to confirm
-      Set aside: 2.9 to 2.10-rc1 (150.75 h, 1,204 faults), as asked
-
-      Build      Hours  Faults  Score  Chance
-      2.10-rc2       0       -      -       -  not driven
-      2.10-rc10    100       2      -   <0.1%
-      2.10         100      30    6.7   99.9%  suspect
-      2.11          50      16    0.5   <0.1%
-
-      The split just before 2.10 scores highest:
-                      Before          After           Used
-      Floor  Payload   hours  faults  hours  faults  hours  faults
-      epoxy  300kg       100       2    150      46    250      48
-      Total              100       2    150      46    250      48
-
-      """
-    write_file("trials.csv", header + rows)
-    expect run_command("--since ' 2.10-rc2 ' trials.csv") == CommandResult { stdout }
-    expect report_for(header + rows, "--since '\u{a0}2.10-rc2\t'") == stdout
-  })
-}
-
-test "starting from the oldest build changes nothing" with scenarios {
-  with_tool(() => {
-    stdout = """
-      Suspect: 1.3 (99.9% chance)
-      Next trial: drive 1.2 and 1.3 for 23 hours each on floor epoxy with payload 300kg, to confirm
-
-      Build  Hours  Faults  Score  Chance
-      1.1      100       2      -       -
-      1.2      100       2    4.2   <0.1%
-      1.3      100      40   13.1   99.9%  suspect
-
-      The split just before 1.3 scores highest:
-                      Before          After           Used
-      Floor  Payload   hours  faults  hours  faults  hours  faults
-      epoxy  300kg       200       4    100      40    300      44
-      Total              200       4    100      40    300      44
-
-      """
-    rows = rows_with([2, 2, 40], "300kg")
-    expect report_for(header + rows, "--since 1.1") == stdout
-    expect report_for(header + rows) == stdout
-  })
-}
-
-test "the builds before the start are listed after the lines about robots" with scenarios {
-  with_tool(() => {
-    rows = """
-      1.1,epoxy,300kg,100,2,R1
-      1.1,epoxy,300kg,100,3,R2
-      1.2,epoxy,300kg,100,2,R1
-      1.2,epoxy,300kg,100,3,R2
-      1.2,epoxy,300kg,100,40,R7
-      1.3,epoxy,300kg,100,2,R1
-      1.4,epoxy,300kg,100,30,R3
-      """
-    stdout = """
-      Suspect: 1.4 (99.9% chance)
-      Next trial: drive 1.3 and 1.4 for 35 hours each on floor epoxy with payload 300kg, to confirm, without robots R7 and R3
-      Bad robot: R7 (100 h, 40 faults), set aside for 40 faults where its peers' rates give 2.5
-      Caution: without robot R3, these builds would have no suspects
-      Set aside: 1.1 (200 h, 5 faults), as asked
-
-      Build  Hours  Faults  Score  Chance
-      1.2      200       5      -       -
-      1.3      100       2    4.1   <0.1%
-      1.4      100      30   10.2   99.9%  suspect
-
-      The split just before 1.4 scores highest:
-                      Before          After           Used
-      Floor  Payload   hours  faults  hours  faults  hours  faults
-      epoxy  300kg       300       7    100      30    400      37
-      Total              300       7    100      30    400      37
-
-      """
-    expect report_for(robot_header + rows, "--since 1.2 --robot-column robot") == stdout
-  })
-}
-
-test "a bad robot's driving before the start shows it up, and is counted once" with scenarios {
-  with_tool(() => {
-    rows = """
-      1.1,epoxy,full,100,2,R1
-      1.1,epoxy,full,50,40,R7
-      1.2,epoxy,full,100,2,R1
-      1.3,epoxy,full,100,3,R1
-      1.4,epoxy,full,20,15,R7
-      1.5,,,0,0,
-      """
-    expect report_for(robot_header + rows, "--since 1.2 --robot-column robot").lines()[2..5] == [
-      "Bad robot: R7 (70 h, 55 faults), set aside for 40 faults where its peers' rates give 1.0",
-      "Set aside: 1.1 (100 h, 2 faults), as asked",
-      "",
-    ]
-    expect run_command("--since 1.4 --robot-column robot", input: robot_header + rows)
-      == refused(1, "can't start from 1.4: no driving is left to weigh from it on")
-  })
-}
-
-test "builds before the start are listed even if nobody drove them" with scenarios {
-  with_tool(() => {
-    expect report_for("{header}1.0,,,0,0\n{rows_with([2, 40])}", "--since 1.1").lines()[2]
-      == "Set aside: 1.0 (0 h, 0 faults), as asked"
-  })
-}
-
-test "a start that can't be used is named, and prints no report" with scenarios {
-  with_tool(() => {
-    rows = rows_with([2, 2, 40], "300kg")
-    expect run_command("--since 1.2.0", input: header + rows)
-      == refused(1, "can't start from 1.2.0: it isn't a build in the file")
-    expect run_command("--since 1.3", input: header + rows) == refused(
-      1,
-      "can't start from 1.3: it's the newest build, so there's none to compare it with",
-    )
-    expect run_command("--since 1.4", input: header + rows + "1.4,,,0,0\n1.5,,,0,0\n")
-      == refused(1, "can't start from 1.4: no driving is left to weigh from it on")
-    for blank in ["", " ", "\u{a0}"] {
-      outcome = run_command("--since '{blank}'", input: header + rows)
-      expect outcome.exit_code == 2 and outcome.stdout == ""
-      expect outcome.stderr.contains("can't be blank")
-    }
-  })
-}
-
-test "a file that can't be used is refused for that, whatever the start" with scenarios {
-  since = each("--since 1.1", "--since 1.2", "--since 9")
-  with_tool(() => {
-    expect run_command(since, input: "{header}1.0,epoxy,full,0,1\n" + rows_with([2, 40]))
-      == refused(1, "line 2: there are faults but no driving time")
-    expect run_command(since, input: header + rows_with([2]))
-      == refused(1, "there have to be at least two builds to compare")
-    expect run_command(since, input: "{header}1.1,,,0,0\n1.2,,,0,0\n")
-      == refused(1, "no build has any driving time")
-  })
-}
-
-test "a build between two rises isn't blamed alone" with scenarios {
-  with_tool(() => {
-    rows = """
-      1.1,epoxy,full,1000,20
-      1.2,epoxy,full,200,20
-      1.3,epoxy,full,1000,100
-      1.2,steel,full,1000,20
-      1.3,steel,full,200,4
-      1.4,steel,full,1000,100
-      """
-    expect report_for(header + rows) == """
-      Suspects: 1.2 to 1.4 (3 builds, 99.9% chance)
-      Next trial: drive 1.2 and 1.3 for 232 hours each on floor steel with payload full, to narrow the span
-
-      Build  Hours  Faults  Score  Chance
-      1.1     1000      20      -       -
-      1.2     1200      40   12.5   <0.1%  suspect
-      1.3     1200     104   17.0   99.9%  suspect
-      1.4     1000     100   13.0   <0.1%  suspect
-
-      The split just before 1.3 scores highest:
-                      Before          After           Used
-      Floor  Payload   hours  faults  hours  faults  hours  faults
-      epoxy  full       1200      40   1000     100   2200     140
-      steel  full       1000      20   1200     104   2200     124
-      Total             2200      60   2200     204   4400     264
-
-      """
-  })
-}
-
-test "a build whose faults doubled isn't cleared by steeper rises elsewhere" with scenarios {
-  with_tool(() => {
-    rows = """
-      1.1,epoxy,empty,1000,50
-      1.2,epoxy,empty,1000,100
-      1.1,epoxy,half,1000,20
-      1.3,epoxy,half,1000,200
-      1.1,epoxy,full,1000,20
-      1.3,epoxy,full,1000,200
-      1.1,steel,empty,1000,20
-      1.3,steel,empty,1000,200
-      1.1,steel,half,1000,20
-      1.3,steel,half,1000,200
-      1.1,steel,full,1000,20
-      1.3,steel,full,1000,200
-      1.1,tile,empty,1000,20
-      1.3,tile,empty,1000,200
-      1.1,tile,half,1000,20
-      1.3,tile,half,1000,200
-      1.1,tile,full,1000,20
-      1.3,tile,full,1000,200
-      """
-    expect report_for(header + rows) == """
-      Suspects: 1.2 to 1.3 (2 builds, 99.9% chance)
-      Next trial: drive 1.2 and 1.3 for 58 hours each on floor epoxy with payload full, to narrow the span
-
-      Build  Hours  Faults  Score  Chance
-      1.1     9000     210      -       -
-      1.2     1000     100  291.6   <0.1%  suspect
-      1.3     8000    1600  295.2   99.9%  suspect
-
-      The split just before 1.3 scores highest:
-                      Before          After           Used
-      Floor  Payload   hours  faults  hours  faults  hours  faults
-      epoxy  full       1000      20   1000     200   2000     220
-      epoxy  half       1000      20   1000     200   2000     220
-      steel  empty      1000      20   1000     200   2000     220
-      steel  full       1000      20   1000     200   2000     220
-      steel  half       1000      20   1000     200   2000     220
-      tile   empty      1000      20   1000     200   2000     220
-      tile   full       1000      20   1000     200   2000     220
-      tile   half       1000      20   1000     200   2000     220
-      Total             8000     160   8000    1600  16000    1760
-      Left out: floor epoxy with payload empty, driven only before the split (2000 h, 150 faults)
-
-      """
-  })
-}
-
-test "a widened span goes on past a build that wasn't driven" with scenarios {
-  with_tool(() => {
-    rows = """
-      1.0,epoxy,full,500,10
-      1.1,epoxy,full,500,10
-      1.2,epoxy,full,1000,20
-      1.3,epoxy,full,200,20
-      1.4,epoxy,full,1000,100
-      1.3,steel,full,1000,20
-      1.4,steel,full,200,4
-      1.5,,,0,0
-      1.6,steel,full,1000,100
-      1.7,steel,full,500,50
-      """
-    stdout = """
-      Suspects: 1.3 to 1.6 (4 builds, 99.9% chance)
-      Next trial: drive 1.3 and 1.4 for 213 hours each on floor steel with payload full, to narrow the span
-      Set aside: 1.0 (500 h, 10 faults), as asked
-
-      Build  Hours  Faults  Score  Chance
-      1.1      500      10      -       -
-      1.2     1000      20    3.0   <0.1%
-      1.3     1200      40   16.3   <0.1%  suspect
-      1.4     1200     104   22.4   99.9%  suspect
-      1.5        0       -   15.4   <0.1%  suspect, not driven
-      1.6     1000     100   15.4   <0.1%  suspect
-      1.7      500      50    1.4   <0.1%
-
-      The split just before 1.4 scores highest:
-                      Before          After           Used
-      Floor  Payload   hours  faults  hours  faults  hours  faults
-      epoxy  full       1700      50   1000     100   2700     150
-      steel  full       1000      20   1700     154   2700     174
-      Total             2700      70   2700     254   5400     324
-
-      """
-    expect report_for(header + rows, "--since 1.1") == stdout
-  })
-}
-
-test "a span is widened within the reported stretch, and without bad robots" with scenarios {
-  with_tool(() => {
-    rows = """
-      1.0,epoxy,full,1000,9000,R1
-      1.0,steel,full,1000,9000,R1
-      1.1,epoxy,full,1000,20,R1
-      1.2,epoxy,full,200,20,R1
-      1.3,epoxy,full,1000,100,R1
-      1.3,epoxy,full,100,200,R7
-      1.2,steel,full,1000,20,R1
-      1.3,steel,full,200,4,R1
-      1.4,steel,full,1000,100,R1
-      """
-    expect report_for(robot_header + rows, "--robot-column robot").lines()[..5] == [
-      "Suspects: 1.2 to 1.4 (3 builds, 99.9% chance)",
-      "Next trial: drive 1.2 and 1.3 for 232 hours each on floor steel with payload full, to narrow the span, without robots R7 and R1",
-      "Bad robot: R7 (100 h, 200 faults), set aside for 200 faults where its peers' rates give 10.0",
-      "Caution: without robot R1, these builds would have no suspects",
-      "Cut before 1.1, where the fault became less common",
-    ]
   })
 }
 
