@@ -93,3 +93,23 @@ pub fn fleet_history(edit rng: random.Rng) -> List<Run> {
 
   runs
 }
+
+// Draws a history with no noise, in which each floor has a few neighboring builds, and a rise of
+// its own size, at a build of its own. Some floors have several payloads that go the same way.
+pub fn uneven_rises(edit rng: random.Rng) -> List<Run> {
+  var runs = List<Run>()
+  for floor in 0..rng.between(2, 3) {
+    culprit = rng.between(1, build_count - 1)
+    (rise, payload_count) = ([2, 5, 10][rng.below(3)], [1, 1, 8][rng.below(3)])
+    for build in max(culprit - 2, 0)..min(culprit + 2, build_count) {
+      length = [0, 200, 1000, 1000][rng.below(4)]
+      count = length / 50 * if build < culprit { 1 } else { rise }
+      for payload in 0..payload_count {
+        condition = Condition { floor: "hall{floor}", payload: "{payload}kg" }
+        runs.push(Run { ..run(build, :epoxy_full, Hours(length), count), condition })
+      }
+    }
+  }
+
+  runs
+}
