@@ -217,6 +217,21 @@ test "a file that names suspects isn't cut at a later fall" with scenarios {
   })
 }
 
+// One good build, with five bad ones on each side.
+fn dip_from(level: Int) -> List<Int> { List.filled(5, level) + [10] + List.filled(5, level) }
+
+// These fall just short of 95%, so they're missed, as README.md says that a short dip can be.
+const faint_dips: List<List<Int>> = [200, 201, 202, 203, 204].map(dip_from)
+
+test "a dip that's short of 95% both as a fall and as a rise isn't cut" with scenarios {
+  fault_counts = each(faint_dips)
+  with_tool(() => {
+    output = report_for(header + rows_with(fault_counts))
+    expect output.starts_with("No suspects yet: the chance of a rise is 94.")
+    expect not output.contains("Cut before")
+  })
+}
+
 type Length = Int where 1 <= it <= 5
 type Level = Int where 200 <= it <= 5000
 
@@ -225,13 +240,12 @@ test "a fault that was mended is found in the build where it came back" (
   mended_for: Length,
   after: (Length, Level),
 ) with scenarios {
-  // The rule doesn't see these faintest dips, which the next test has.
-  if mended_for == 1 and before == after and before.0 == 5 and before.1 <= 204 { return }
-
   until_back: List<Int> = List.filled(before.0, Int(before.1)) + List.filled(mended_for, 10)
+  fault_counts = until_back + List.filled(after.0, Int(after.1))
+  if faint_dips.has(fault_counts) { return }
+
   with_tool(() => {
-    rows = rows_with(until_back + List.filled(after.0, Int(after.1)))
-    verdict = report_for(header + rows).lines()[0]
+    verdict = report_for(header + rows_with(fault_counts)).lines()[0]
     expect verdict.words().get(1) == "1.{until_back.size + 1}"
   })
 }
@@ -247,14 +261,5 @@ test "once a fault is mended, the next trial drives no build that had it" with s
     expect report_for(header + rows)
       .lines()[1]
       .starts_with("Next trial: drive 1.{bad + 1} and 1.{newest} ")
-  })
-}
-
-test "a dip that's short of 95% both as a fall and as a rise isn't cut" with scenarios {
-  steady = List.filled(5, each(200..205))
-  with_tool(() => {
-    output = report_for(header + rows_with(steady + [10] + steady))
-    expect output.starts_with("No suspects yet: the chance of a rise is 94.")
-    expect not output.contains("Cut before")
   })
 }
