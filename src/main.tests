@@ -19,6 +19,33 @@ test "the example's report is the same from a file, from standard input and in a
   })
 }
 
+test "a spreadsheet's export is read, with its own order of columns and a repeated row"
+    with scenarios {
+  with_tool(() => {
+    input = "\u{feff}Faults, Hours ,Note,Payload,Floor,Build\r\n"
+      + "40,100,,full,epoxy,2.10\r\n"
+      + "40,100,\"wet, cold\",full,epoxy,2.10-field3\r\n"
+      + "1,50,,full,epoxy,2.9\r\n"
+      + "1,50,,full,epoxy,2.9\r\n"
+    expect report_for(input, "--trial-suffix field") == """
+      Suspect: 2.10-field3 (99.9% chance)
+      Next trial: drive 2.9 and 2.10-field3 for 23 hours each on floor epoxy with payload full, to confirm
+
+      Build        Hours  Faults  Score  Chance
+      2.9            100       2      -       -
+      2.10-field3    100      40   10.2   99.9%  suspect
+      2.10           100      40    1.1   <0.1%
+
+      The split just before 2.10-field3 scores highest:
+                      Before          After           Used
+      Floor  Payload   hours  faults  hours  faults  hours  faults
+      epoxy  full        100       2    200      80    300      82
+      Total              100       2    200      80    300      82
+
+      """
+  })
+}
+
 test "builds on different floors aren't compared" with scenarios {
   with_tool(() => {
     expect report_for("{header}1,epoxy,full,100,1\n2,steel,full,100,90\n") == """
@@ -43,6 +70,34 @@ test "a trial can be of three builds" with scenarios {
   })
 }
 
+test "the suspects can follow an oldest build that wasn't driven" with scenarios {
+  with_tool(() => {
+    rows = """
+      1.1,,,0,0
+      1.2,epoxy,full,100000,5000
+      1.3,epoxy,full,8,4
+      1.2,steel,full,30.5,3
+      """
+    expect report_for(header + rows) == """
+      Suspects: 1.2 to 1.3 (2 builds, 96.3% chance)
+      Next trial: drive 1.1, 1.2 and 1.3 for 12 hours each on floor epoxy with payload full, to narrow the span
+
+      Build     Hours  Faults  Score  Chance
+      1.1           0       -      -       -  not driven
+      1.2    100030.5    5003      -    1.8%  suspect
+      1.3           8       4    1.7   94.4%  suspect
+
+      The split just before 1.3 scores highest:
+                      Before          After            Used
+      Floor  Payload   hours  faults  hours  faults   hours  faults
+      epoxy  full     100000    5000      8       4  100008    5004
+      Total           100000    5000      8       4  100008    5004
+      Left out: floor steel with payload full, driven only before the split (30.5 h, 3 faults)
+
+      """
+  })
+}
+
 test "the largest counts are reported exactly" with scenarios {
   with_tool(() => {
     input = "{header}1,a,b,9223372036854.775806,1\n2,a,b,0.000001,9223372036854775806\n"
@@ -56,6 +111,7 @@ test "the largest counts are reported exactly" with scenarios {
 
 test "input that can't be used prints no report" with scenarios {
   with_tool(() => {
+    expect run_command("missing.csv") == refused(2, "\"missing.csv\": no such file or folder")
     expect run_command("x") == refused(2, "\"x\": no such file or folder")
     expect run_command("", input: "{header}1.0,epoxy,full,0,1\n")
       == refused(1, "line 2: there are faults but no driving time")
@@ -91,6 +147,18 @@ test "ditto marks that would swallow a row are refused" with scenarios {
       + "1.3,epoxy,full,\",100,40\r\n"
       + "1.4,epoxy,full,wet,100,40\r\n"
     expect run_command("", input: in_the_middle) == refused(1, "line 4: {reason}")
+  })
+}
+
+test "a row that can't be used is named before a later ditto mark" with scenarios {
+  with_tool(() => {
+    input = "build,floor,payload,hours,faults,note\n"
+      + "1.1,epoxy,full,100,2,dry\n"
+      + "1.2,epoxy,full,0,3,dry\n"
+      + "1.3,epoxy,full,100,40,\"\n"
+      + "1.4,epoxy,full,100,40,\"\n"
+    expect run_command("", input: input)
+      == refused(1, "line 3: there are faults but no driving time")
   })
 }
 

@@ -167,6 +167,39 @@ test "a bad robot's driving before the start shows it up, and is counted once" w
   })
 }
 
+test "from a later start, a build can be driven only by a robot that was bad before it"
+    with scenarios {
+  with_tool(() => {
+    rows = """
+      1.1,epoxy,full,100,2,R1
+      1.1,epoxy,full,50,40,R7
+      1.2,epoxy,full,100,2,R1
+      1.3,epoxy,full,50,20,R1
+      1.3,epoxy,full,50,20,R2
+      1.4,epoxy,full,20,15,R7
+      """
+    expect report_for(robot_header + rows, "--since 1.2 --robot-column robot") == """
+      Suspect: 1.3 (99.9% chance)
+      Next trial: drive 1.2 and 1.3 for 23 hours each on floor epoxy with payload full, to confirm, without robots R7 and R1
+      Bad robot: R7 (70 h, 55 faults), set aside for 40 faults where its peers' rates give 1.0
+      Caution: without robot R1, these builds would have no suspects
+      Set aside: 1.1 (100 h, 2 faults), as asked
+
+      Build  Hours  Faults  Score  Chance
+      1.2      100       2      -       -
+      1.3      100      40    8.4   99.9%  suspect
+      1.4        0       -      -   <0.1%  driven only by bad robots
+
+      The split just before 1.3 scores highest:
+                      Before          After           Used
+      Floor  Payload   hours  faults  hours  faults  hours  faults
+      epoxy  full        100       2    100      40    200      42
+      Total              100       2    100      40    200      42
+
+      """
+  })
+}
+
 test "builds before the start are listed even if nobody drove them" with scenarios {
   with_tool(() => {
     expect report_for("{header}1.0,,,0,0\n{rows_with([2, 40])}", "--since 1.1").lines()[2]

@@ -82,6 +82,56 @@ test "a build whose faults doubled isn't cleared by steeper rises elsewhere" wit
   })
 }
 
+test "a span that's widened twice leaves out the builds beyond it" with scenarios {
+  with_tool(() => {
+    rows = """
+      1.3,epoxy,full,1000,20
+      1.4,epoxy,full,50,5
+      1.6,epoxy,full,1000,100
+      1.5,steel,full,1000,20
+      1.7,steel,full,50,1
+      1.8,steel,full,1000,100
+      1.1,tile,full,1,1
+      1.2,tile,full,1,1
+      1.3,tile,full,1,1
+      1.4,tile,full,1,1
+      1.5,tile,full,1,1
+      1.6,tile,full,1,1
+      1.7,tile,full,1,1
+      1.8,tile,full,1,1
+      1.9,tile,full,1,1
+      1.10,tile,full,1,1
+      1.11,tile,full,1,1
+      """
+    expect report_for(header + rows) == """
+      Suspects: 1.3 to 1.9 (7 builds, 99.9% chance)
+      Next trial: drive 1.5 and 1.6 for 191 hours each on floor steel with payload full, to narrow the span
+
+      Build  Hours  Faults  Score  Chance
+      1.1        1       1      -       -
+      1.2        1       1   -0.1   <0.1%
+      1.3     1001      21   -0.2   <0.1%  suspect
+      1.4       51       6   11.4   <0.1%  suspect
+      1.5     1001      21    9.8   <0.1%  suspect
+      1.6     1001     101   21.1   99.9%  suspect
+      1.7       51       2   10.5   <0.1%  suspect
+      1.8     1001     101   11.5   <0.1%  suspect
+      1.9        1       1   -0.2   <0.1%  suspect
+      1.10       1       1   -0.2   <0.1%
+      1.11       1       1   -0.2   <0.1%
+
+      The split just before 1.6 scores highest:
+                      Before          After           Used
+      Floor  Payload   hours  faults  hours  faults  hours  faults
+      epoxy  full       1050      25   1000     100   2050     125
+      steel  full       1000      20   1050     101   2050     121
+      tile   full          5       5      6       6     11      11
+      Total             2055      50   2056     207   4111     257
+
+      """
+  })
+}
+
 test "a widened span goes on past a build that wasn't driven" with scenarios {
   with_tool(() => {
     rows = """
