@@ -6,10 +6,8 @@ import ./plain_report {
   expect_report, named_suspects, plain_robot_report, printed_parts, since_option,
 }
 import ./plain_robots
-import ./samples { Sample, build_count, names, runs_of, uneven_rises }
+import ./samples { FewSamples, Sample, build_count, names, runs_of, uneven_rises }
 import ./series { Run }
-
-type FewSamples = List<Sample> where it.size <= 16
 
 test "the printed report agrees with the file's rows" (samples: FewSamples) with scenarios {
   runs = runs_of(samples)

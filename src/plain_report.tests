@@ -5,6 +5,7 @@ import ./findings { Finding }
 import ./plain_robots
 import ./plain_stretches { PlainStretch }
 import ./samples { build_count, names }
+import ./plain_sums { faults, hours }
 import ./series { Run }
 import ./spans { Span }
 import ./trials { Condition }
@@ -29,11 +30,7 @@ pub fn printed_parts(runs: [Run], option: Str = "") -> List<List<Text>> {
     .map(part => part.lines().map(line => line.words().list().join(" ")))
 }
 
-fn hours(runs: [Run]) -> Text {
-  runs.sum(run => run.tally.hours).text().without_trailing_zeros()
-}
-
-fn faults(runs: [Run]) -> Int { runs.sum(run => run.tally.faults) }
+fn hours_text(runs: [Run]) -> Text { hours(runs).text().without_trailing_zeros() }
 
 fn places(runs: [Run]) -> List<Condition> { Set.of(runs.map(run => run.condition)).keys() }
 
@@ -86,7 +83,7 @@ fn expect_builds(
       remarks.push(if own.is_empty() { "not driven" } else { "no evidence" })
     }
 
-    driving = if own.is_empty() { "0 -" } else { "{hours(own)} {faults(own)}" }
+    driving = if own.is_empty() { "0 -" } else { "{hours_text(own)} {faults(own)}" }
     score = build.score.map(
       natural => (natural * F64(1).exp().log10()).to_fixed(1).replace("-0.0", "0.0")
     ) else "-"
@@ -127,7 +124,7 @@ fn sides(runs: [Run], build: Int) -> Text {
     runs.filter(run => run.build >= build),
     copy runs,
   ]
-  groups.map(group => "{hours(group)} {faults(group)}").join(" ")
+  groups.map(group => "{hours_text(group)} {faults(group)}").join(" ")
 }
 
 fn plain_split(labels: [Text], runs: [Run], build: Int) -> List<Text> {
@@ -148,7 +145,7 @@ fn plain_split(labels: [Text], runs: [Run], build: Int) -> List<Text> {
       side = if older_count > 0 { "before" } else { "after" }
       left_out.push(
         "Left out: floor {place.floor} with payload {place.payload}, driven only {side} the split "
-          + "({hours(group)} h, {faults(group).with_noun("fault", "faults")})"
+          + "({hours_text(group)} h, {faults(group).with_noun("fault", "faults")})"
       )
     }
   }
@@ -183,7 +180,7 @@ fn plain_cut_lines(all: [PlainStretch], shown: PlainStretch) -> List<Text> {
     end: Text = if one.size > 1 { " to {names[one.first + one.size - 1]}" } else { "" }
     lines.push(
       "Set aside: {names[one.first]}{end} "
-        + "({hours(one.runs)} h, {faults(one.runs).with_noun("fault", "faults")})"
+        + "({hours_text(one.runs)} h, {faults(one.runs).with_noun("fault", "faults")})"
         + if one.has_suspects() { ", which has suspects too" } else { "" }
     )
   }
@@ -200,7 +197,7 @@ fn plain_asked_lines(runs: [Run], start: Size) -> List<Text> {
 
   older = runs.filter(run => run.build < start)
   end: Text = if start > 1 { " to {names[start - 1]}" } else { "" }
-  counts = "{hours(older)} h, {faults(older).with_noun("fault", "faults")}"
+  counts = "{hours_text(older)} h, {faults(older).with_noun("fault", "faults")}"
   ["Set aside: {names[0]}{end} ({counts}), as asked"]
 }
 
@@ -226,7 +223,7 @@ pub fn plain_robot_report(runs: [Run], start: Size = 0) -> List<List<Text>> {
     own = plain_robots.runs_by(runs, bad.name)
     robot_names.push(bad.name)
     lines.push(
-      "Bad robot: {bad.name} ({hours(own)} h, {faults(own).with_commas()} faults), set aside for "
+      "Bad robot: {bad.name} ({hours_text(own)} h, {faults(own).with_commas()} faults), set aside for "
         + "{bad.shared_faults.with_commas()} faults where its peers' rates give "
         + "{bad.expected_tenths / 10}.{bad.expected_tenths % 10}"
     )

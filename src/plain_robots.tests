@@ -3,6 +3,7 @@
 import big { Integer }
 import ./findings { Finding }
 import ./plain_stretches { PlainStretch }
+import ./plain_sums { faults, hours }
 import ./series { Run }
 import ./tally
 
@@ -23,10 +24,6 @@ fn Fraction.plus(self, other: Fraction) -> Fraction {
   Fraction { top, bottom: @bottom.mul(other.bottom) }
 }
 
-fn hours(runs: [Run]) -> Int { runs.sum(run => run.tally.hours.units) }
-
-fn faults(runs: [Run]) -> Int { runs.sum(run => run.tally.faults) }
-
 pub fn runs_by(runs: [Run], name: Str) -> List<Run> { runs.filter(run => run.robot == name) }
 
 fn drivers(runs: [Run]) -> List<Text> {
@@ -44,10 +41,11 @@ fn judge(runs: [Run], name: Str, bar: Int, round: Int) -> PlainBadRobot? {
     (own, peers) = (runs_by(group, name), group.filter(run => run.robot != name))
     if hours(own) == 0 or hours(peers) == 0 { continue }
 
+    (own_time, peers_time, all_time) = (hours(own).units, hours(peers).units, hours(group).units)
     odds = odds
       .times_power(Fraction(5, 1), faults(own))
-      .times_power(Fraction(hours(group), hours(group) + 4 * hours(own)), faults(group))
-    expected = expected.plus(Fraction(hours(own) * faults(peers), hours(peers)))
+      .times_power(Fraction(all_time, all_time + 4 * own_time), faults(group))
+    expected = expected.plus(Fraction(own_time * faults(peers), peers_time))
     shared_faults += faults(own)
   }
 

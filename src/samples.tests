@@ -38,6 +38,9 @@ pub type Build = Int where 0 <= it < build_count
 // A run to generate. With few builds and places, two often share one.
 pub data Sample { build: Build, place: Place, tenths_of_hours: u8, faults: u8 }
 
+// Few enough for a slow model.
+pub type FewSamples = List<Sample> where it.size <= 20
+
 pub fn runs_of(samples: [Sample]) -> List<Run> {
   samples.map(sample => {
     faults = if sample.tenths_of_hours == 0 { 0 } else { Int(sample.faults) }

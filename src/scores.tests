@@ -1,5 +1,5 @@
 import math
-import ./samples { Place, Sample, build_count, run, runs_of }
+import ./samples { FewSamples, Place, Sample, build_count, run, runs_of }
 import ./series { Run }
 
 fn scores_of(runs: [Run], count: Size = build_count) -> List<F64?> {
@@ -120,8 +120,6 @@ fn together(ratios: [F64], reach: F64) -> F64 {
   for ratio in ratios { product *= 1.0 - reach + reach * ratio }
   product
 }
-
-type FewSamples = List<Sample> where it.size <= 20
 
 test "the scores match a plain model's" (samples: FewSamples) {
   runs = runs_of(samples.map(sample => Sample { ..sample, faults: sample.faults % 8 }))

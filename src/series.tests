@@ -1,3 +1,4 @@
+import ./plain_sums { faults, hours }
 import ./samples { Place, Sample, build_count, run, runs_of }
 
 test "a series is split only between builds that were driven" {
@@ -17,9 +18,7 @@ test "a series is split only between builds that were driven" {
   expect all[1].splits.is_empty()
 }
 
-fn plain_total(runs: [Run]) -> Tally {
-  Tally { hours: runs.sum(one => one.tally.hours), faults: runs.sum(one => one.tally.faults) }
-}
+fn plain_total(runs: [Run]) -> Tally { Tally { hours: hours(runs), faults: faults(runs) } }
 
 test "each side of a split is the sum of the like runs on that side" (samples: List<Sample>) {
   runs = runs_of(samples)
