@@ -1,5 +1,5 @@
 import random
-import ./samples { Place, Sample, build_count, drive, history, run, runs_of }
+import ./samples { Place, Sample, build_count, drive, history, run, run_on, runs_of }
 import ./widening
 
 fn advised(runs: [Run], count: Size) -> NextTrial { next_trial(Finding(runs, count)) }
@@ -81,14 +81,10 @@ test "a rise that's only hinted at is looked for as a doubling" {
     == NextTrial { plan: :look(0, 1), condition: Place.epoxy_full.condition(), hours: 631 }
 }
 
-fn on_floor(floor: Str, build: Size, hours: Hours, faults: Int) -> Run {
-  Run { build, condition: Condition { floor, payload: "full" }, tally: Tally { hours, faults } }
-}
-
 test "a rise that only many floors together show is narrowed on one of them" {
-  var runs: List<Run> = [on_floor("lab", 1, 1, 0)]
+  var runs: List<Run> = [run_on("lab", 1, 1, 0)]
   for floor in 0..20 {
-    runs.extend([on_floor("hall {floor}", 0, 100, 20), on_floor("hall {floor}", 2, 100, 27)])
+    runs.extend([run_on("hall {floor}", 0, 100, 20), run_on("hall {floor}", 2, 100, 27)])
   }
 
   expect Finding(runs, 3).narrowest == Span { first: 1, last: 2 }
@@ -105,11 +101,11 @@ test "suspects are tried under a condition whose rate rose, however faintly" (
 ) {
   // The usual places have no faults, so they show nothing.
   var runs = runs_of(samples.map(sample => Sample { ..sample, faults: 0 }))
-  runs.extend([on_floor("calmer", 0, 1, 1), on_floor("calmer", build_count - 1, 0.1, 0)])
+  runs.extend([run_on("calmer", 0, 1, 1), run_on("calmer", build_count - 1, 0.1, 0)])
   newer = each(1, build_count - 1)
   for floor in 0..floor_count {
-    runs.push(on_floor("hall {floor}", 0, 100, 20))
-    runs.push(on_floor("hall {floor}", newer, 100, faults))
+    runs.push(run_on("hall {floor}", 0, 100, 20))
+    runs.push(run_on("hall {floor}", newer, 100, faults))
   }
 
   finding = Finding(runs, build_count)

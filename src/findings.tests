@@ -1,8 +1,7 @@
 import math
 import random
 import ./plain_stretches { PlainStretch }
-import ./samples { Place, Sample, build_count, history, run, runs_of }
-import ./tally { Hours }
+import ./samples { Place, Sample, build_count, history, run, run_on, runs_of }
 import ./widening
 
 test "a clear rise has one suspect" {
@@ -44,8 +43,8 @@ test "trials under a condition of their own change no verdict" (
   extra: Sample,
 ) {
   runs = runs_of(samples)
-  var alone = runs_of([extra])[0]
-  alone.condition.floor = "gravel"
+  counts = runs_of([extra])[0].tally
+  alone = run_on("gravel", extra.build, counts.hours, counts.faults, extra.place.payload)
   (before, after) = (Finding(runs, build_count), Finding(runs + [alone], build_count))
   expect after.narrowest == before.narrowest
   expect after.builds.map(build => build.candidate) == before.builds.map(build => build.candidate)
@@ -104,12 +103,7 @@ test "with nothing to compare, a rise isn't favored, however many builds there a
 
 test "nobody is blamed if no condition's rate ever goes up" (samples: List<Sample>, falls_at: u8) {
   // Places differ in their rates, and builds in where they were driven and for how long.
-  runs = samples.map(sample => {
-    hours = Int(sample.tenths_of_hours)
-    per_hour = [1, 7, 50][Int(sample.place)] * if sample.build < falls_at { 2 } else { 1 }
-    run(sample.build, sample.place, Hours(hours), hours * per_hour)
-  })
-
+  runs = samples.map(sample => sample.steady_run(if sample.build < falls_at { 2 } else { 1 }))
   expect Finding(runs, build_count).narrowest is none
 }
 
@@ -174,11 +168,7 @@ test "of falls that tie, the newest is taken" {
 
 test "a change of condition, or a build that wasn't driven, isn't a fall" (samples: List<Sample>) {
   // Each place keeps its own rate.
-  runs = samples.map(sample => {
-    hours = Int(sample.tenths_of_hours)
-    run(sample.build, sample.place, Hours(hours), hours * [50, 0, 7][Int(sample.place)])
-  })
-
+  runs = samples.map(sample => sample.steady_run(1, place_rates: [50, 0, 7]))
   expect Finding(runs, build_count).fall() is none
 }
 

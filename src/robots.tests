@@ -27,10 +27,8 @@ test "the bad robots, and what's kept, match a plain model's" {
 
 test "a hard floor, payload or build never makes a robot bad" (drawn: List<(Sample, u8)>) {
   runs = drawn.map(((sample, robot)) => {
-    hours = Int(sample.tenths_of_hours)
-    per_hour = [1, 7, 50][Int(sample.place)] * 10.pow(sample.build)
     name = robot_names[Int(robot) % robot_names.size]
-    run_by(name, sample.build, Hours(hours), hours * per_hour, sample.place)
+    Run { ..sample.steady_run(10.pow(sample.build)), robot: name }
   })
 
   expect bad_names(runs).is_empty()

@@ -13,8 +13,13 @@ pub table Place | floor: Str | payload: Str | per_hour: F64 {
 
 pub fn Place.condition(self) -> Condition { Condition { floor: @floor, payload: @payload } }
 
+// Returns a run on any floor, for when the usual places aren't enough.
+pub fn run_on(floor: Str, build: Size, hours: Hours, faults: Int, payload: Str = "full") -> Run {
+  Run { build, condition: Condition { floor, payload }, tally: Tally { hours, faults } }
+}
+
 pub fn run(build: Size, place: Place, hours: Hours, faults: Int) -> Run {
-  Run { build, condition: place.condition(), tally: Tally { hours, faults } }
+  run_on(place.floor, build, hours, faults, place.payload)
 }
 
 pub fn run_by(
@@ -46,6 +51,13 @@ pub fn runs_of(samples: [Sample]) -> List<Run> {
     faults = if sample.tenths_of_hours == 0 { 0 } else { Int(sample.faults) }
     run(sample.build, sample.place, Hours.units(Int(sample.tenths_of_hours) * 100_000), faults)
   })
+}
+
+// Returns the sample's run with no noise: its faults in an hour are `level` times its place's rate.
+// Each tenth of an hour counts as a whole one, so that the faults come out whole.
+pub fn Sample.steady_run(self, level: Int, place_rates: [Int; 3] = [1, 7, 50]) -> Run {
+  hours = Int(@tenths_of_hours)
+  run(@build, @place, Hours(hours), hours * place_rates[Int(@place)] * level)
 }
 
 // Draws the faults of a trial whose true rate is `per_hour`.
@@ -108,8 +120,7 @@ pub fn uneven_rises(edit rng: random.Rng) -> List<Run> {
       length = [0, 200, 1000, 1000][rng.below(4)]
       count = length / 50 * if build < culprit { 1 } else { rise }
       for payload in 0..payload_count {
-        condition = Condition { floor: "hall{floor}", payload: "{payload}kg" }
-        runs.push(Run { ..run(build, :epoxy_full, Hours(length), count), condition })
+        runs.push(run_on("hall{floor}", build, Hours(length), count, "{payload}kg"))
       }
     }
   }

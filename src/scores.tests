@@ -1,5 +1,5 @@
 import math
-import ./samples { FewSamples, Place, Sample, build_count, run, runs_of }
+import ./samples { FewSamples, Place, Sample, build_count, run, run_on, runs_of }
 import ./series { Run }
 
 fn scores_of(runs: [Run], count: Size = build_count) -> List<F64?> {
@@ -138,13 +138,8 @@ test "a condition's own pace doesn't matter" (samples: List<Sample>) {
 }
 
 // A condition in which only the two oldest builds were driven.
-fn on_gravel(first_faults: Int, second_faults: Int) -> List<Run> {
-  var runs: List<Run> = [
-    run(0, :epoxy_full, 100, first_faults),
-    run(1, :epoxy_full, 100, second_faults),
-  ]
-  for edit one in runs { one.condition.floor = "gravel" }
-  runs
+fn gravel_pair(first_faults: Int, second_faults: Int) -> List<Run> {
+  [run_on("gravel", 0, 100, first_faults), run_on("gravel", 1, 100, second_faults)]
 }
 
 test "a huge count on one floor doesn't make a rise on another" {
@@ -155,7 +150,7 @@ test "a huge count on one floor doesn't make a rise on another" {
     run(3, :steel_full, 100, 5),
   ]
 
-  expect score_of(on_gravel(9_000_000_000_000_000_000, 0) + runs, 3) < 0.0
+  expect score_of(gravel_pair(9_000_000_000_000_000_000, 0) + runs, 3) < 0.0
 }
 
 test "a condition's faults don't move the scores of builds after its last" (
@@ -164,8 +159,8 @@ test "a condition's faults don't move the scores of builds after its last" (
 ) {
   many = 9 * Int(10).pow(Int(digits) % 19)
   runs = runs_of(samples)
-  expected = scores_of(on_gravel(1, 1) + runs)
-  for gravel in [on_gravel(many, 0), on_gravel(0, many)] {
+  expected = scores_of(gravel_pair(1, 1) + runs)
+  for gravel in [gravel_pair(many, 0), gravel_pair(0, many)] {
     actual = scores_of(gravel + runs)
     for build in 2..build_count { expect are_near(actual[build], expected[build]) }
   }

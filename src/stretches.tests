@@ -1,7 +1,6 @@
 import random
 import ./plain_stretches { PlainStretch }
 import ./samples { Place, Sample, build_count, drive, history, run }
-import ./tally { Hours }
 
 // Draws a patchy history whose rate mostly falls, so that it's often cut several times.
 fn falling_history(edit rng: random.Rng, count: Size) -> List<Run> {
@@ -76,12 +75,7 @@ test "cutting blames nobody if no condition's rate ever goes up" (
   samples: List<Sample>,
   drops: [u8; build_count],
 ) {
-  runs = samples.map(sample => {
-    hours = Int(sample.tenths_of_hours)
-    per_hour = [1, 7, 50][Int(sample.place)] * drops[sample.build..].sum(drop => Int(drop))
-    run(sample.build, sample.place, Hours(hours), hours * per_hour)
-  })
-
+  runs = samples.map(sample => sample.steady_run(drops[sample.build..].sum(drop => Int(drop))))
   expect Division(runs, build_count).stretches.all(one => not one.has_suspects)
 }
 
