@@ -40,6 +40,25 @@ expect_line '^Set aside: 1.0-rc1 to 1.4999 (1010000 h, 6,000,000 faults), as ask
 expect_line '^Set aside: 1.5000-rc1 to 1.14999 (2020000 h, 12,000,000 faults)$'
 expect_line '^Total .* 7070000 '
 
+# Writes trials of 100,000 builds, with a rise at each end. The middle build scores highest, so its
+# span has to be widened all the way.
+two_rises() {
+  cat <<'END'
+build,floor,payload,hours,faults
+1.0,epoxy,full,1000,200
+1.1,epoxy,full,10,10
+1.50000,epoxy,full,1000,1000
+1.49999,steel,full,1000,200
+1.99998,steel,full,10,2
+1.99999,steel,full,1000,1000
+END
+  awk 'BEGIN { for (row = 6; row < 1000000; row++) printf "1.%d,tile,full,10,1\n", row % 100000 }'
+}
+
+two_rises | "$PROGRAM" > out
+expect_line '^Suspects: 1.1 to 1.99999 (99999 builds, '
+expect_line '^Next trial: drive 1.49999 and 1.50000 .* to narrow the span$'
+
 # Writes trials of a thousand robots on 998 builds, with faults four times as common from build 600
 # on. The first $1 robots are bad. Each of those has a floor that it shares with just the next, whose
 # own faults it hides, so that each takes a round of its own.
