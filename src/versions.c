@@ -1,5 +1,7 @@
 // The C side of versions.stet.
+#ifndef _GNU_SOURCE  // strverscmp needs this, and the build may have defined it already.
 #define _GNU_SOURCE
+#endif
 #include <string.h>
 #include "stet.h"
 
