@@ -48,11 +48,11 @@ spec fn leaves_out(line: LeftOut, one: Series, build: Int) -> Bool {
     and one.runs.all(run => (run.build < build) == (line.side is :before))
 }
 
-spec fn hours_of(used: Tally, left_out: [LeftOut]) -> Int {
+spec fn accounted_hours(used: Tally, left_out: [LeftOut]) -> Int {
   used.hours.units + left_out.sum(line => line.total.hours.units)
 }
 
-spec fn faults_of(used: Tally, left_out: [LeftOut]) -> Int {
+spec fn accounted_faults(used: Tally, left_out: [LeftOut]) -> Int {
   used.faults + left_out.sum(line => line.total.faults)
 }
 
@@ -66,8 +66,10 @@ pub fn Account.new(all: [Series], build: Int) -> Account {
   claim result.left_out.size == one_sided.size
     and every at, line in result.left_out { leaves_out(line, one_sided[at], build) }
 
-  claim hours_of(result.used_total.total, result.left_out) == all.sum(one => one.total.hours.units)
-  claim faults_of(result.used_total.total, result.left_out) == all.sum(one => one.total.faults)
+  claim accounted_hours(result.used_total.total, result.left_out)
+    == all.sum(one => one.total.hours.units)
+  claim accounted_faults(result.used_total.total, result.left_out)
+    == all.sum(one => one.total.faults)
 
   var used = List<Used>(), left_out = List<LeftOut>()
   var sum = Sides { before: tally.nothing, after: tally.nothing, total: tally.nothing }
@@ -89,8 +91,9 @@ pub fn Account.new(all: [Series], build: Int) -> Account {
       )
     }
 
-    invariant hours_of(sum.total, left_out) == all[..done].sum(each => each.total.hours.units)
-    invariant faults_of(sum.total, left_out) == all[..done].sum(each => each.total.faults)
+    invariant accounted_hours(sum.total, left_out)
+      == all[..done].sum(each => each.total.hours.units)
+    invariant accounted_faults(sum.total, left_out) == all[..done].sum(each => each.total.faults)
 
     split = one.split_at(build) else {
       side: Side = if one.runs[0].build < build { :before } else { :after }
@@ -116,7 +119,9 @@ pub fn Account.new(all: [Series], build: Int) -> Account {
 // **Nothing is lost.** What's used and what's left out add up to all of the runs, at any split.
 pub proof fn every_run_is_accounted_for(runs: [Run], build: Int) {
   claim if Account(series.by_condition(runs), build) returns account {
-    hours_of(account.used_total.total, account.left_out) == runs.sum(run => run.tally.hours.units)
-      and faults_of(account.used_total.total, account.left_out) == runs.sum(run => run.tally.faults)
+    accounted_hours(account.used_total.total, account.left_out)
+        == runs.sum(run => run.tally.hours.units)
+      and accounted_faults(account.used_total.total, account.left_out)
+        == runs.sum(run => run.tally.faults)
   }
 }

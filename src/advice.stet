@@ -99,7 +99,7 @@ fn clearest(finding: Finding) -> (Int, Split)? {
   best
 }
 
-fn hours_of(series: Series, is_wanted: fn(Int) -> Bool) -> Hours {
+fn hours_driven(series: Series, is_wanted: fn(Int) -> Bool) -> Hours {
   series.runs.filter(run => is_wanted(run.build)).sum(run => run.tally.hours)
 }
 
@@ -107,7 +107,7 @@ fn hours_of(series: Series, is_wanted: fn(Int) -> Bool) -> Hours {
 // among those, where faults have shown most.
 fn least_compared(all: [Series], newest: Int) -> Int {
   all.find_min_by(series => {
-    compared = min(hours_of(series, at => at == 0), hours_of(series, at => at == newest))
+    compared = min(hours_driven(series, at => at == 0), hours_driven(series, at => at == newest))
     (compared.units, -series.total.faults)
   }) else panic("some build was driven")
 }
@@ -128,9 +128,9 @@ spec fn can_be_judged(suspect: Int, span: Span, runs: [Run], next: NextTrial) ->
 
 // Drives `suspect`, and the nearest build on each side of the span that has too few hours.
 fn narrowing(suspect: Size, span: Span, series: Series, hours: Int) -> Plan {
-  own = hours_of(series, at => at == suspect)
-  older_lead = (hours_of(series, at => at < span.first) - own).to_int(:floor)
-  newer_lead = (hours_of(series, at => at >= span.last) - own).to_int(:floor)
+  own = hours_driven(series, at => at == suspect)
+  older_lead = (hours_driven(series, at => at < span.first) - own).to_int(:floor)
+  newer_lead = (hours_driven(series, at => at >= span.last) - own).to_int(:floor)
   older: Size? = if older_lead < hours { span.first - 1 } else { none }
   newer: Size? = if newer_lead < hours { span.last } else { none }
   :narrow(older, suspect, newer)

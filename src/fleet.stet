@@ -15,7 +15,7 @@ pub type Fleet {
 }
   claim every run in @runs { @groups.has(group_of(run)) and @robots.has(run.robot) }
   claim every at in 0..@groups.size {
-    series.is_total(@groups.value_at(at), runs_in(@runs, @groups.key_at(at)))
+    series.is_total(@groups.value_at(at), group_runs(@runs, @groups.key_at(at)))
   }
   claim every _, driving in @robots {
     every at, _ in driving { at < @groups.size }
@@ -34,14 +34,14 @@ spec fn is_in(run: Run, group: Group) -> Bool {
   run.build == group.build and run.condition == group.condition
 }
 
-spec fn runs_in(runs: [Run], group: Group) -> List<Run> { runs.filter(run => is_in(run, group)) }
+spec fn group_runs(runs: [Run], group: Group) -> List<Run> { runs.filter(run => is_in(run, group)) }
 
 spec fn own_runs(runs: [Run], group: Group, robot: Str) -> List<Run> {
-  runs_in(runs, group).filter(run => run.robot == robot)
+  group_runs(runs, group).filter(run => run.robot == robot)
 }
 
 spec fn peer_runs(runs: [Run], group: Group, robot: Str) -> List<Run> {
-  runs_in(runs, group).filter(run => run.robot != robot)
+  group_runs(runs, group).filter(run => run.robot != robot)
 }
 
 spec fn compares(one: Comparison, runs: [Run], group: Group, robot: Str) -> Bool {
@@ -71,10 +71,10 @@ pub fn Fleet.add(edit self, run: Run) {
   edit driving = @robots.get_or_insert(run.robot, Map())
   driving[at] = (driving.get(at) else tally.nothing).plus(run.tally)
   prove every other in 0..@groups.size {
-    series.is_total(@groups.value_at(other), runs_in(@runs + [run], @groups.key_at(other)))
+    series.is_total(@groups.value_at(other), group_runs(@runs + [run], @groups.key_at(other)))
   } by {
     prove (other == at) == is_in(run, @groups.key_at(other))
-    prove if other >= (old @groups).size { runs_in(@runs, @groups.key_at(other)) == [] }
+    prove if other >= (old @groups).size { group_runs(@runs, @groups.key_at(other)) == [] }
     cases other == at
   }
 
@@ -96,7 +96,7 @@ pub fn Fleet.add(edit self, run: Run) {
     } by {
       prove if other >= (old @groups).size { not (old @groups).has(group) }
       prove every each in @runs { not (is_in(each, group) and each.robot == name) }
-      filter_none(runs_in(@runs, group), each => each.robot == name)
+      filter_none(group_runs(@runs, group), each => each.robot == name)
     }
 
     run_joins_its_own(@runs, run, group, name, before, driving_in(own, other))
@@ -125,7 +125,7 @@ pub fn Fleet.remove(edit self, robot: Str) {
 
   spec rest = @runs.filter(run => run.robot != robot)
   prove every at in 0..@groups.size {
-    series.is_total(@groups.value_at(at), runs_in(rest, @groups.key_at(at)))
+    series.is_total(@groups.value_at(at), group_runs(rest, @groups.key_at(at)))
   } by {
     prove @groups.key_at(at) == before.key_at(at)
     peers_have_the_rest(
@@ -194,18 +194,19 @@ proof fn peers_have_the_rest(
   own: Tally,
   peers: Tally,
 ) {
-  require series.is_total(whole, runs_in(runs, group))
+  require series.is_total(whole, group_runs(runs, group))
   require series.is_total(own, own_runs(runs, group, robot))
   require is_sum(whole, peers, own)
   claim series.is_total(peers, peer_runs(runs, group, robot))
-  claim peer_runs(runs, group, robot) == runs_in(runs.filter(run => run.robot != robot), group) by {
-    filters_combine(
+  claim peer_runs(runs, group, robot)
+      == group_runs(runs.filter(run => run.robot != robot), group) by {
+    series.filters_combine(
       runs,
       run => is_in(run, group),
       run => run.robot != robot,
       run => is_in(run, group) and run.robot != robot,
     )
-    filters_combine(
+    series.filters_combine(
       runs,
       run => run.robot != robot,
       run => is_in(run, group),
@@ -213,8 +214,8 @@ proof fn peers_have_the_rest(
     )
   }
 
-  filter_sum(runs_in(runs, group), run => run.robot == robot, run => run.tally.hours.units)
-  filter_sum(runs_in(runs, group), run => run.robot == robot, run => run.tally.faults)
+  filter_sum(group_runs(runs, group), run => run.robot == robot, run => run.tally.hours.units)
+  filter_sum(group_runs(runs, group), run => run.robot == robot, run => run.tally.faults)
 }
 
 proof fn run_joins_its_own(
@@ -243,16 +244,4 @@ proof fn removal_leaves_the_others(runs: [Run], group: Group, removed: Str, othe
   require removed != other
   claim own_runs(runs.filter(run => run.robot != removed), group, other)
     == own_runs(runs, group, other)
-}
-
-pub proof fn filters_combine(
-  runs: [Run],
-  first: fn(Run) -> Bool,
-  second: fn(Run) -> Bool,
-  both: fn(Run) -> Bool,
-) {
-  require every run in runs { both(run) == (first(run) and second(run)) }
-  claim runs.filter(first).filter(second) == runs.filter(both)
-
-  if runs.size > 0 { filters_combine(runs[..runs.size - 1], first, second, both) }
 }

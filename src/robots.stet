@@ -40,7 +40,7 @@ fn find_bad(runs: [Run]) -> Map<Text, List<Comparison>> {
     if found.is_empty() { return bad }
 
     for (name, shared) in found.map(each => (each, rest.comparisons(each))) {
-      proof fleet.filters_combine(
+      proof series.filters_combine(
         runs,
         run => run.tally.hours > 0 and not bad.has(run.robot),
         run => run.robot != name,
@@ -105,7 +105,7 @@ pub fn Screening.new(take runs: List<Run>) -> Screening {
     set_aside.filter(run => run.robot == robot.name)
       == (old runs).filter(run => run.robot == robot.name)
   } by {
-    fleet.filters_combine(
+    series.filters_combine(
       old runs,
       run => found.has(run.robot),
       run => run.robot == robot.name,

@@ -197,3 +197,15 @@ pub fn Series.has_evidence(self) -> Bool {
 
   not @splits.is_empty() and @total.faults > 0
 }
+
+pub proof fn filters_combine(
+  runs: [Run],
+  first: fn(Run) -> Bool,
+  second: fn(Run) -> Bool,
+  both: fn(Run) -> Bool,
+) {
+  require every run in runs { both(run) == (first(run) and second(run)) }
+  claim runs.filter(first).filter(second) == runs.filter(both)
+
+  if runs.size > 0 { filters_combine(runs[..runs.size - 1], first, second, both) }
+}

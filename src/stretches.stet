@@ -20,7 +20,7 @@ pub data Division {
 data Piece { span: Span, runs: List<Run> }
 
 fn Piece.new(runs: [Run], span: Span) -> Piece {
-  claim result.span == span and result.runs == runs_in(runs, span)
+  claim result.span == span and result.runs == span_runs(runs, span)
 
   Piece { span, runs: runs.filter(run => span.first <= run.build <= span.last) }
 }
@@ -60,7 +60,7 @@ fn cut_in_two(runs: [Run], span: Span, cut: Size) -> List<Piece> {
   claim result.size == 2
   claim result[0].span == Span { ..span, first: cut }
     and result[1].span == Span { ..span, last: cut - 1 }
-  claim every piece in result { piece.runs == runs_in(runs, piece.span) }
+  claim every piece in result { piece.runs == span_runs(runs, piece.span) }
 
   [Piece(runs, Span { ..span, first: cut }), Piece(runs, Span { ..span, last: cut - 1 })]
 }
@@ -74,7 +74,7 @@ fn cut_up(runs: [Run], all_builds: Span, first_cut: Size) -> List<Stretch> {
       == (stretch.span.size() > 1 and Piece(runs, stretch.span).finding().narrowest is not none)
   }
 
-  claim every stretch in result { sums_up(stretch, runs_in(runs, stretch.span)) }
+  claim every stretch in result { sums_up(stretch, span_runs(runs, stretch.span)) }
 
   var done = List<Stretch>(), pending = cut_in_two(runs, all_builds, first_cut)
   while pending.pop() is some(piece) {
@@ -89,12 +89,12 @@ fn cut_up(runs: [Run], all_builds: Span, first_cut: Size) -> List<Stretch> {
     }
 
     invariant done.size + pending.size >= 2
-    invariant every each in pending { each.runs == runs_in(runs, each.span) }
+    invariant every each in pending { each.runs == span_runs(runs, each.span) }
 
     finding: Finding? = if piece.span.size() > 1 { piece.finding() } else { none }
     if finding is some(own) and find_cut(own) is some(cut) {
       sides = cut_in_two(piece.runs, piece.span, piece.span.first + cut)
-      prove every side in sides { side.runs == runs_in(runs, side.span) } by {
+      prove every side in sides { side.runs == span_runs(runs, side.span) } by {
         inner_runs_are_kept(runs, piece.span, side.span)
       }
 
@@ -121,10 +121,10 @@ fn finding_from(runs: [Run], build_count: Size, start: Size) -> Finding {
 
   spec rest = Span { first: start, last: build_count - 1 }
   claim if start == 0 { identical(result, Finding(runs, build_count)) }
-  claim has_own_driving(result, rest, runs_in(runs, rest))
-  claim series.hold_all_of(result.series, runs_in(runs, rest))
+  claim has_own_driving(result, rest, span_runs(runs, rest))
+  claim series.hold_all_of(result.series, span_runs(runs, rest))
 
-  prove if start == 0 { runs_in(runs, rest) == runs }
+  prove if start == 0 { span_runs(runs, rest) == runs }
   if start == 0 { return Finding(runs, build_count) }
   Piece(runs, Span { first: start, last: build_count - 1 }).finding()
 }
@@ -139,9 +139,9 @@ pub fn Division.new(runs: [Run], build_count: Size, start: Size = 0) -> Division
   // **Everything is counted once.** Each build is before the start or in one stretch, and each
   // total is that of its builds' runs.
   claim cover(result.stretches, start, build_count)
-  claim hold_all_of(result.before_start, result.stretches, runs)
+  claim parts_add_up(result.before_start, result.stretches, runs)
   claim series.is_total(result.before_start, runs.filter(run => run.build < start))
-  claim every stretch in result.stretches { sums_up(stretch, runs_in(runs, stretch.span)) }
+  claim every stretch in result.stretches { sums_up(stretch, span_runs(runs, stretch.span)) }
 
   // **Older builds are never blamed or tried.** A report's builds are counted from the oldest of
   // its stretch, so none is before the start. The start isn't a suspect either.
@@ -158,8 +158,8 @@ pub fn Division.new(runs: [Run], build_count: Size, start: Size = 0) -> Division
   }
 
   // The finding has the reported stretch's builds, each with its own hours and faults.
-  claim series.hold_all_of(result.finding.series, runs_in(runs, shown.span))
-  claim has_own_driving(result.finding, shown.span, runs_in(runs, shown.span))
+  claim series.hold_all_of(result.finding.series, span_runs(runs, shown.span))
+  claim has_own_driving(result.finding, shown.span, span_runs(runs, shown.span))
 
   // Suspects are only ever set aside for newer ones.
   claim shown.has_suspects == (result.finding.narrowest is not none)
@@ -202,7 +202,7 @@ pub fn Division.new(runs: [Run], build_count: Size, start: Size = 0) -> Division
 
 // The rest of this file has the claims' terms, and their lemmas.
 
-spec fn runs_in(runs: [Run], span: Span) -> List<Run> {
+spec fn span_runs(runs: [Run], span: Span) -> List<Run> {
   runs.filter(run => span.first <= run.build <= span.last)
 }
 
@@ -217,7 +217,7 @@ spec fn cover(stretches: [Stretch], start: Int, end: Int) -> Bool {
     }
 }
 
-spec fn hold_all_of(before_start: Tally, stretches: [Stretch], runs: [Run]) -> Bool {
+spec fn parts_add_up(before_start: Tally, stretches: [Stretch], runs: [Run]) -> Bool {
   before_start.hours.units + stretches.sum(stretch => stretch.total.hours.units)
       == runs.sum(run => run.tally.hours.units)
     and before_start.faults + stretches.sum(stretch => stretch.total.faults)
@@ -242,13 +242,13 @@ spec fn has_own_driving(finding: Finding, span: Span, runs: [Run]) -> Bool {
 
 proof fn inner_runs_are_kept(runs: [Run], outer: Span, inner: Span) {
   require outer.first <= inner.first and inner.last <= outer.last
-  claim runs_in(runs_in(runs, outer), inner) == runs_in(runs, inner)
+  claim span_runs(span_runs(runs, outer), inner) == span_runs(runs, inner)
 }
 
 proof fn span_adds_its_runs(runs: [Run], span: Span, amount: fn(Run) -> Int) {
   require span.first <= span.last
   claim runs.filter(run => run.build < span.last + 1).sum(amount)
-    == runs.filter(run => run.build < span.first).sum(amount) + runs_in(runs, span).sum(amount)
+    == runs.filter(run => run.build < span.first).sum(amount) + span_runs(runs, span).sum(amount)
 }
 
 proof fn totals_add_up(
@@ -260,8 +260,11 @@ proof fn totals_add_up(
 ) {
   require cover(stretches, start, end)
   require series.is_total(before_start, runs.filter(run => run.build < start))
-  require every stretch in stretches { series.is_total(stretch.total, runs_in(runs, stretch.span)) }
-  claim hold_all_of(before_start, stretches, runs.filter(run => run.build < end))
+  require every stretch in stretches {
+    series.is_total(stretch.total, span_runs(runs, stretch.span))
+  }
+
+  claim parts_add_up(before_start, stretches, runs.filter(run => run.build < end))
 
   if stretches.last() is some(newest) {
     totals_add_up(runs, before_start, stretches[..stretches.size - 1], start, newest.span.first)
