@@ -163,12 +163,12 @@ fn read_csv(text: Str, robot_column: Column?) -> List<Trial> {
 // Returns a trial for each row, or fails at the first line that can't be used.
 pub fn read(text: Str, robot_column_name: Text? = none) -> List<Trial> {
   robot_column = robot_column_name.map(name => Column.robot(as_heading(name)))
-  line = dittos.find_row(text) else return read_csv(text, robot_column)
-
-  // An earlier line's problem comes first. A later one may be the ditto mark's doing.
-  _ = read_csv(text, robot_column) catch e {
-    if e.line < line { fail e }
+  ditto = dittos.find_row(text).map(line => BadLine { line, problem: :ditto_mark })
+  trials = read_csv(text, robot_column) catch other {
+    // An earlier line's problem comes first. Any other may be the ditto mark's doing.
+    fail if ditto is some(mark) and mark.line <= other.line { mark } else { other }
   }
 
-  fail BadLine { line, problem: :ditto_mark }
+  if ditto is some(mark) { fail mark }
+  trials
 }
