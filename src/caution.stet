@@ -16,6 +16,6 @@ pub fn robot_behind_suspects(finding: Finding) -> Text? {
   if finding.narrowest is none { return none }
 
   robot = try most_faults_after(finding, try finding.likeliest())
-  others = finding.series.flat_map(one => one.runs.filter(run => run.robot != robot))
+  others = finding.runs_where(run => run.robot != robot)
   if Finding(others, finding.builds.size).narrowest is none { robot } else { none }
 }

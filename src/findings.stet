@@ -228,6 +228,55 @@ pub fn Finding.new(runs: [Run], build_count: Size) -> Finding {
   Finding { builds, series: all, no_rise_weight, narrowest }
 }
 
+pub spec fn has_own_driving(finding: Finding, span: Span, runs: [Run]) -> Bool {
+  finding.builds.size == span.last - span.first + 1 and every at, build in finding.builds {
+    series.is_total(build.driving, runs.filter(run => run.build == span.first + at))
+  }
+}
+
+proof fn renumbering_keeps_totals(
+  runs: [Run],
+  renumbered: [Run],
+  first: Int,
+  build: Int,
+  total: Tally,
+) {
+  require renumbered.size == runs.size
+  require every at, run in runs {
+    run.build == first + renumbered[at].build and run.tally == renumbered[at].tally
+  }
+
+  claim series.is_total(total, renumbered.filter(run => run.build == build))
+    == series.is_total(total, runs.filter(run => run.build == first + build))
+
+  filter_sum(renumbered, run => run.build == build, run => run.tally.hours.units)
+  filter_sum(renumbered, run => run.build == build, run => run.tally.faults)
+  filter_sum(runs, run => run.build == first + build, run => run.tally.hours.units)
+  filter_sum(runs, run => run.build == first + build, run => run.tally.faults)
+}
+
+// Weighs just the builds in `span`, as if there were no others, so the oldest of them is
+// numbered 0. `runs` has only their runs.
+pub fn Finding.of_span(take runs: List<Run>, span: Span) -> Finding {
+  claim has_own_driving(result, span, old runs)
+  claim series.hold_all_of(result.series, old runs)
+
+  for edit run in runs { run.build -= span.first }
+  finding = Finding(runs, span.size())
+  prove every at, build in finding.builds {
+    series.is_total(build.driving, (old runs).filter(run => run.build == span.first + at))
+  } by {
+    renumbering_keeps_totals(old runs, runs, span.first, at, build.driving)
+  }
+
+  finding
+}
+
+// Returns the runs with driving time that are wanted.
+pub fn Finding.runs_where(self, is_wanted: fn(Run) -> Bool) -> List<Run> {
+  @series.flat_map(one => one.runs.filter(is_wanted))
+}
+
 pub fn Finding.weight_of(self, span: Span) -> Int {
   claim result == summed_weight(@builds[span.first..span.last + 1])
 

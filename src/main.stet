@@ -8,7 +8,7 @@ import unicode
 import ./advice
 import ./caution
 import ./history { History }
-import ./report
+import ./report { RobotNotes }
 import ./robots { Screening }
 import ./since
 import ./stretches { Division }
@@ -67,11 +67,13 @@ fn run(options: Options) {
   has_robots = options.robot_column is not none
   screening = if has_robots { Screening(past.runs) } else { Screening { kept: past.runs } }
   start = choose_start(options, past.builds, screening)
-  division = Division(screening.kept, past.builds.size, start)
+  Screening { bad, builds_driven_by_bad, kept } = take screening
+  division = Division(kept, past.builds.size, start)
   suspects = widening.suspects(division.finding)
   rests_on = if has_robots { caution.robot_behind_suspects(division.finding) } else { none }
+  robot_notes = RobotNotes { bad, builds_driven_by_bad, rests_on }
   next = advice.next_trial(division.finding)
-  text = report.write(past.builds, screening, division, suspects, rests_on, next)
+  text = report.write(past.builds, division, suspects, robot_notes, next)
   io.with_stdout(add => add(text)) catch e {
     fail Failure.write_failed("the output is incomplete: {e.text()}")
   }

@@ -4,11 +4,18 @@ import ./accounts { Account, LeftOut, Sides }
 import ./advice { NextTrial }
 import ./findings { Build, Finding, confidence_percent }
 import ./odds
-import ./robots { BadRobot, Screening }
+import ./robots { BadRobot }
 import ./spans { Span }
 import ./stretches { Division }
 import ./tally { Hours, Tally }
 import ./trials { Condition }
+
+// What there is to say about robots, which is nothing unless their column was named.
+pub data RobotNotes {
+  bad: List<BadRobot>,
+  builds_driven_by_bad: Set<Size>,  // by position in the whole history
+  rests_on: Text?,                  // the robot to print a caution about
+}
 
 fn hours_text(hours: Hours) -> Text { hours.text().without_trailing_zeros() }
 
@@ -169,13 +176,11 @@ fn cuts_text(all_labels: [Text], division: Division) -> Text {
   text
 }
 
-// `rests_on` is the robot to print a caution about, if there is one.
 pub fn write(
   all_labels: [Text],
-  screening: Screening,
   division: Division,
   suspects: Span?,
-  rests_on: Text?,
+  robot_notes: RobotNotes,
   next: NextTrial,
 ) -> Text {
   span = division.stretches[division.reported].span
@@ -187,9 +192,9 @@ pub fn write(
     "No split can be scored: no floor and payload has both a fault and two builds driven.\n"
   }
 
-  var robot_names = screening.bad.map(robot => robot.name)
-  var robot_lines = screening.bad.map(bad_robot_text)
-  if rests_on is some(name) {
+  var robot_names = robot_notes.bad.map(robot => robot.name)
+  var robot_lines = robot_notes.bad.map(bad_robot_text)
+  if robot_notes.rests_on is some(name) {
     robot_names.push(name)
     robot_lines.push("Caution: without robot {name}, these builds would have no suspects\n")
   }
@@ -203,7 +208,7 @@ pub fn write(
     labels,
     finding,
     suspects,
-    at => screening.builds_driven_by_bad.has(span.first + at),
+    at => robot_notes.builds_driven_by_bad.has(span.first + at),
   )
   "{summary}{cuts_text(all_labels, division)}\n{builds}\n{split}"
 }

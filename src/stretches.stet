@@ -26,26 +26,20 @@ fn Piece.new(runs: [Run], span: Span) -> Piece {
 }
 
 fn Piece.finding(self) -> Finding {
-  claim has_own_driving(result, @span, @runs)
+  claim findings.has_own_driving(result, @span, @runs)
   claim series.hold_all_of(result.series, @runs)
 
-  renumbered = @runs.map(run => Run { ..run, build: run.build - @span.first })
-  finding = Finding(renumbered, @span.size())
-  prove every at, build in finding.builds {
-    series.is_total(build.driving, @runs.filter(run => run.build == @span.first + at))
-  } by {
-    renumbering_keeps_totals(@runs, renumbered, @span.first, at, build.driving)
-  }
-
-  finding
+  // The oldest builds keep their numbers, so their runs needn't be copied to be renumbered.
+  if @span.first == 0 { Finding(@runs, @span.size()) } else { Finding.of_span(@runs, @span) }
 }
 
-fn Stretch.new(span: Span, runs: [Run], has_suspects: Bool) -> Stretch {
-  claim result.span == span and result.has_suspects == has_suspects and sums_up(result, runs)
+fn Stretch.new(piece: Piece, has_suspects: Bool) -> Stretch {
+  claim result.span == piece.span and result.has_suspects == has_suspects
+  claim sums_up(result, piece.runs)
 
-  has_two_driven = runs.first_where(run => run.tally.is_driven()) is some(one)
-    and runs.any(run => run.tally.is_driven() and run.build != one.build)
-  Stretch { span, total: series.total_of(runs), has_suspects, has_two_driven }
+  has_two_driven = piece.runs.first_where(run => run.tally.is_driven()) is some(one)
+    and piece.runs.any(run => run.tally.is_driven() and run.build != one.build)
+  Stretch { span: piece.span, total: series.total_of(piece.runs), has_suspects, has_two_driven }
 }
 
 // Returns the build to cut before. Builds that name suspects stay together, even if they have a
@@ -67,40 +61,41 @@ fn cut_in_two(runs: [Run], span: Span, cut: Size) -> List<Piece> {
 
 // Makes `first_cut`, and goes on until every stretch stays whole. It doesn't recurse, since the
 // file decides how deep the cuts go.
-fn cut_up(runs: [Run], all_builds: Span, first_cut: Size) -> List<Stretch> {
-  claim result.size >= 2 and cover(result, all_builds.first, all_builds.last + 1)
+fn cut_up(uncut: Piece, first_cut: Size) -> List<Stretch> {
+  claim result.size >= 2 and cover(result, uncut.span.first, uncut.span.last + 1)
   claim every stretch in result {
     stretch.has_suspects
-      == (stretch.span.size() > 1 and Piece(runs, stretch.span).finding().narrowest is not none)
+      == (stretch.span.size() > 1
+        and Piece(uncut.runs, stretch.span).finding().narrowest is not none)
   }
 
-  claim every stretch in result { sums_up(stretch, span_runs(runs, stretch.span)) }
+  claim every stretch in result { sums_up(stretch, span_runs(uncut.runs, stretch.span)) }
 
-  var done = List<Stretch>(), pending = cut_in_two(runs, all_builds, first_cut)
+  var done = List<Stretch>(), pending = cut_in_two(uncut.runs, uncut.span, first_cut)
   while pending.pop() is some(piece) {
     invariant cover(
       done,
-      all_builds.first,
-      if pending.is_empty() { all_builds.last + 1 } else { pending[pending.size - 1].span.first },
+      uncut.span.first,
+      if pending.is_empty() { uncut.span.last + 1 } else { pending[pending.size - 1].span.first },
     )
     invariant every at, each in pending {
       each.span.first <= each.span.last
-        and each.span.last == if at == 0 { all_builds.last } else { pending[at - 1].span.first - 1 }
+        and each.span.last == if at == 0 { uncut.span.last } else { pending[at - 1].span.first - 1 }
     }
 
     invariant done.size + pending.size >= 2
-    invariant every each in pending { each.runs == span_runs(runs, each.span) }
+    invariant every each in pending { each.runs == span_runs(uncut.runs, each.span) }
 
     finding: Finding? = if piece.span.size() > 1 { piece.finding() } else { none }
     if finding is some(own) and find_cut(own) is some(cut) {
       sides = cut_in_two(piece.runs, piece.span, piece.span.first + cut)
-      prove every side in sides { side.runs == span_runs(runs, side.span) } by {
-        inner_runs_are_kept(runs, piece.span, side.span)
+      prove every side in sides { side.runs == span_runs(uncut.runs, side.span) } by {
+        inner_runs_are_kept(uncut.runs, piece.span, side.span)
       }
 
       pending.append(sides)
     } else {
-      done.push(Stretch(piece.span, piece.runs, finding?.narrowest is not none))
+      done.push(Stretch(piece, finding?.narrowest is not none))
     }
   }
 
@@ -115,22 +110,8 @@ fn choose_reported(stretches: [Stretch]) -> Size? {
   stretches.find_last_where(stretch => stretch.has_two_driven)
 }
 
-// Weighs the builds from `start` on, with no cuts. If that's all of them, no run has to be copied.
-fn finding_from(runs: [Run], build_count: Size, start: Size) -> Finding {
-  proved require start < build_count and every run in runs { run.build < build_count }
-
-  spec rest = Span { first: start, last: build_count - 1 }
-  claim if start == 0 { identical(result, Finding(runs, build_count)) }
-  claim has_own_driving(result, rest, span_runs(runs, rest))
-  claim series.hold_all_of(result.series, span_runs(runs, rest))
-
-  prove if start == 0 { span_runs(runs, rest) == runs }
-  if start == 0 { return Finding(runs, build_count) }
-  Piece(runs, Span { first: start, last: build_count - 1 }).finding()
-}
-
 // Sets aside the builds before `start`, and divides the rest.
-pub fn Division.new(runs: [Run], build_count: Size, start: Size = 0) -> Division {
+pub fn Division.new(take runs: List<Run>, build_count: Size, start: Size = 0) -> Division {
   require build_count - start >= 2 and runs.all(run => run.build < build_count)
 
   spec shown = result.stretches[result.reported]
@@ -139,9 +120,9 @@ pub fn Division.new(runs: [Run], build_count: Size, start: Size = 0) -> Division
   // **Everything is counted once.** Each build is before the start or in one stretch, and each
   // total is that of its builds' runs.
   claim cover(result.stretches, start, build_count)
-  claim parts_add_up(result.before_start, result.stretches, runs)
-  claim series.is_total(result.before_start, runs.filter(run => run.build < start))
-  claim every stretch in result.stretches { sums_up(stretch, span_runs(runs, stretch.span)) }
+  claim parts_add_up(result.before_start, result.stretches, old runs)
+  claim series.is_total(result.before_start, (old runs).filter(run => run.build < start))
+  claim every stretch in result.stretches { sums_up(stretch, span_runs(old runs, stretch.span)) }
 
   // **Older builds are never blamed or tried.** A report's builds are counted from the oldest of
   // its stretch, so none is before the start. The start isn't a suspect either.
@@ -149,17 +130,16 @@ pub fn Division.new(runs: [Run], build_count: Size, start: Size = 0) -> Division
   claim if result.finding.narrowest is some(span) { shown.span.first + span.first > start }
 
   // **Builds that name suspects aren't cut,** and if they aren't cut, they're weighed whole.
-  claim if finding_from(runs, build_count, start).narrowest is not none {
-    result.stretches.size == 1
-  }
+  spec whole = Piece(old runs, Span { first: start, last: build_count - 1 }).finding()
+  claim if whole.narrowest is not none { result.stretches.size == 1 }
+  claim if result.stretches.size == 1 { identical(result.finding, whole) }
 
-  claim if result.stretches.size == 1 {
-    identical(result.finding, finding_from(runs, build_count, start))
-  }
+  // If no build is set aside, that's the finding of the whole file.
+  claim if start == 0 { identical(whole, Finding(old runs, build_count)) }
 
   // The finding has the reported stretch's builds, each with its own hours and faults.
-  claim series.hold_all_of(result.finding.series, span_runs(runs, shown.span))
-  claim has_own_driving(result.finding, shown.span, span_runs(runs, shown.span))
+  claim series.hold_all_of(result.finding.series, span_runs(old runs, shown.span))
+  claim findings.has_own_driving(result.finding, shown.span, span_runs(old runs, shown.span))
 
   // Suspects are only ever set aside for newer ones.
   claim shown.has_suspects == (result.finding.narrowest is not none)
@@ -180,24 +160,24 @@ pub fn Division.new(runs: [Run], build_count: Size, start: Size = 0) -> Division
 
   proof filter_all(runs, run => run.build < build_count)
   before_start = series.total_of(runs.filter(run => run.build < start))
-  rest = Span { first: start, last: build_count - 1 }
-  uncut = finding_from(runs, build_count, start)
+
+  // The older runs are dropped in place, since the rest may be most of a large file.
+  runs.retain(run => run.build >= start)
+  rest = Piece { span: Span { first: start, last: build_count - 1 }, runs }
+
+  uncut = rest.finding()
   if find_cut(uncut) is some(cut) {
-    stretches = cut_up(runs, rest, start + cut)
-    proof totals_add_up(runs, before_start, stretches, start, build_count)
+    stretches = cut_up(rest, start + cut)
+    proof totals_add_up(old runs, before_start, stretches, start, build_count)
     if choose_reported(stretches) is some(reported) {
-      finding = Piece(runs, stretches[reported].span).finding()
+      finding = Piece(rest.runs, stretches[reported].span).finding()
       return Division { before_start, stretches, reported, finding }
     }
   }
 
-  whole = Stretch(
-    rest,
-    if start == 0 { runs } else { Piece(runs, rest).runs },
-    uncut.narrowest is not none,
-  )
-  proof totals_add_up(runs, before_start, [whole], start, build_count)
-  Division { before_start, stretches: [whole], reported: 0, finding: uncut }
+  only = Stretch(rest, uncut.narrowest is not none)
+  proof totals_add_up(old runs, before_start, [only], start, build_count)
+  Division { before_start, stretches: [only], reported: 0, finding: uncut }
 }
 
 // The rest of this file has the claims' terms, and their lemmas.
@@ -234,12 +214,6 @@ spec fn sums_up(stretch: Stretch, own_runs: [Run]) -> Bool {
   series.is_total(stretch.total, own_runs) and stretch.has_two_driven == drives_two_builds(own_runs)
 }
 
-spec fn has_own_driving(finding: Finding, span: Span, runs: [Run]) -> Bool {
-  finding.builds.size == span.last - span.first + 1 and every at, build in finding.builds {
-    series.is_total(build.driving, runs.filter(run => run.build == span.first + at))
-  }
-}
-
 proof fn inner_runs_are_kept(runs: [Run], outer: Span, inner: Span) {
   require outer.first <= inner.first and inner.last <= outer.last
   claim span_runs(span_runs(runs, outer), inner) == span_runs(runs, inner)
@@ -271,25 +245,4 @@ proof fn totals_add_up(
     span_adds_its_runs(runs, newest.span, run => run.tally.hours.units)
     span_adds_its_runs(runs, newest.span, run => run.tally.faults)
   }
-}
-
-proof fn renumbering_keeps_totals(
-  runs: [Run],
-  renumbered: [Run],
-  first: Int,
-  build: Int,
-  total: Tally,
-) {
-  require renumbered.size == runs.size
-  require every at, run in runs {
-    run.build == first + renumbered[at].build and run.tally == renumbered[at].tally
-  }
-
-  claim series.is_total(total, renumbered.filter(run => run.build == build))
-    == series.is_total(total, runs.filter(run => run.build == first + build))
-
-  filter_sum(renumbered, run => run.build == build, run => run.tally.hours.units)
-  filter_sum(renumbered, run => run.build == build, run => run.tally.faults)
-  filter_sum(runs, run => run.build == first + build, run => run.tally.hours.units)
-  filter_sum(runs, run => run.build == first + build, run => run.tally.faults)
 }

@@ -3,17 +3,13 @@
 // A score pools all of the driving on each side of a build. So rises at other builds, or of other
 // sizes, can give the highest score to a build where nothing changed.
 import ./findings { Build, Finding }
-import ./series { Run }
 import ./spans { Span }
 
 // Scores just the span's builds and the one before them.
 fn stands_alone(finding: Finding, span: Span) -> Bool {
-  before = span.first - 1
-  own = finding.series.flat_map(one => one.runs.filter_map(run => {
-    if before <= run.build <= span.last { Run { ..run, build: run.build - before } } else { none }
-  }))
-
-  Finding(own, span.size() + 1).favors_a_rise()
+  scored = Span { ..span, first: span.first - 1 }
+  own = finding.runs_where(run => scored.first <= run.build <= scored.last)
+  Finding.of_span(own, scored).favors_a_rise()
 }
 
 // Adds `step` builds at each end, as far as there's room, and goes on past any with no evidence.

@@ -1,6 +1,7 @@
 import random
 import ./plain_stretches { PlainStretch }
 import ./samples { Place, run }
+import ./series { Run }
 import ./tally { Hours }
 
 // Faults rise at `middle - gap` on one floor and at `middle + gap` on another, so that `middle`
