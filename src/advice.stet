@@ -1,21 +1,23 @@
-// Chooses the trial to run next.
+// Chooses the trial to run next. It goes by the narrowest span, even if the suspects are wider.
 import ./findings { Finding }
 import ./scores
 import ./series { Run, Series, Split }
 import ./spans { Span }
 import ./tally { Hours, Tally }
 import ./trials { Condition }
+import ./verdicts { Verdict }
 
 pub type Plan =
-  | narrow(older: Size?, suspect: Size, newer: Size?)  // divides the suspects at `suspect`
+  | narrow(older: Size?, suspect: Size, newer: Size?)  // divides the narrowest span at `suspect`
   | confirm(older: Size, newer: Size)  // checks the one suspect against the build before it
+  | single_out(older: Size, newer: Size)  // does so for a narrowest span of one that was widened
   | look(older: Size, newer: Size)  // a lasting rise anywhere shows between the oldest and newest
 
 // Returns the builds to drive, oldest first.
 pub fn Plan.builds(self) -> List<Size> {
   match self {
     :narrow(older, suspect, newer) => [older, some(suspect), newer].filter_map(build => build)
-    :confirm(older, newer) | :look(older, newer) => [older, newer]
+    :confirm(older, newer) | :single_out(older, newer) | :look(older, newer) => [older, newer]
   }
 }
 
@@ -41,7 +43,7 @@ fn hours_for(is_narrowing: Bool, series: Series, low_rate: F64, high_rate: F64) 
   wanted.ceil().to_int(1, so_far) else panic("it's above 0 and below so_far")
 }
 
-// The difference in weight between the suspects up to and including `build`, and the rest of them.
+// The difference in weight between the span's builds up to and including `build`, and the rest.
 spec fn imbalance(finding: Finding, span: Span, build: Int) -> Int {
   if not (span.first <= build <= span.last < finding.builds.size) { return 0 }
   (
@@ -56,8 +58,8 @@ spec fn divides_most_evenly(finding: Finding, span: Span, build: Int) -> Bool {
   }
 }
 
-// Returns the suspect that divides the span's chance most evenly. The last suspect is bad wherever
-// in the span the change is, so driving it would divide nothing.
+// Returns the build that divides the span's chance most evenly. The span's last build is bad
+// wherever in it the change is, so driving it would divide nothing.
 fn midpoint(finding: Finding, span: Span) -> Size {
   require span.first < span.last
   claim divides_most_evenly(finding, span, result)
@@ -136,35 +138,39 @@ fn narrowing(suspect: Size, span: Span, series: Series, hours: Int) -> Plan {
   :narrow(older, suspect, newer)
 }
 
-pub fn next_trial(finding: Finding) -> NextTrial {
-  require not finding.series.is_empty()
+pub fn next_trial(verdict: Verdict) -> NextTrial {
+  require not verdict.finding.series.is_empty()
 
+  spec found = verdict.finding
   claim match result.plan {
-    :look(older, newer) =>
-      finding.narrowest is none and older == 0 and newer == finding.builds.size - 1
-    :confirm(older, newer) => finding.narrowest is some(span)
+    :look(older, newer) => found.narrowest is none and older == 0 and newer == found.builds.size - 1
+    :confirm(older, newer) | :single_out(older, newer) => found.narrowest is some(span)
       and span.first == newer
       and span.last == newer
       and older == newer - 1
-    :narrow(older, suspect, newer) => finding.narrowest is some(span)
-      and divides_most_evenly(finding, span, suspect)
+    :narrow(older, suspect, newer) => found.narrowest is some(span)
+      and divides_most_evenly(found, span, suspect)
       and (older is not some(before) or before == span.first - 1)
       and (newer is not some(last) or last == span.last)
   }
 
+  // A trial is said to confirm just when there's one suspect.
+  claim (result.plan is :confirm(_, _)) == (verdict.suspects is some(span) and span.size() == 1)
+
   // It's under a condition that's been driven, and lasts from an hour up to the driving there so
   // far.
-  claim any one in finding.series {
+  claim any one in found.series {
     one.condition == result.condition and 1 <= result.hours <= one.total.hours.to_int(:ceiling)
   }
 
   // **The trial can narrow the span.** Its own condition has enough to compare the suspect with.
-  claim if finding.narrowest is some(span) and result.plan is :narrow(_, suspect, _) {
-    any one in finding.series {
+  claim if found.narrowest is some(span) and result.plan is :narrow(_, suspect, _) {
+    any one in found.series {
       one.condition == result.condition and can_be_judged(suspect, span, one.runs, result)
     }
   }
 
+  finding = verdict.finding
   newest = finding.builds.size - 1
   lead = clearest(finding)
   series =
@@ -181,7 +187,8 @@ pub fn next_trial(finding: Finding) -> NextTrial {
   plan: Plan = match finding.narrowest {
     none => :look(0, newest)
     some(span) if is_narrowing => narrowing(midpoint(finding, span), span, series, hours)
-    some(span) => :confirm(span.first - 1, span.first)
+    some(span) if verdict.suspects == span => :confirm(span.first - 1, span.first)
+    some(span) => :single_out(span.first - 1, span.first)
   }
 
   NextTrial { plan, condition: series.condition, hours }

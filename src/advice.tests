@@ -1,8 +1,7 @@
 import random
 import ./samples { Place, Sample, build_count, drive, history, run, run_on, runs_of }
-import ./widening
 
-fn advised(runs: [Run], count: Size) -> NextTrial { next_trial(Finding(runs, count)) }
+fn advised(runs: [Run], count: Size) -> NextTrial { next_trial(Verdict(Finding(runs, count))) }
 
 test "a wide span is halved where the rise is clearest" {
   runs = [
@@ -39,6 +38,18 @@ test "one suspect is checked against the build before it" {
   runs = [run(0, :steel_full, 1000, 40), run(1, :steel_full, 1000, 160)]
   expect advised(runs, 2)
     == NextTrial { plan: :confirm(0, 1), condition: Place.steel_full.condition(), hours: 136 }
+}
+
+test "a narrowest span of one build is singled out, and not confirmed, if it was widened" {
+  runs = [
+    run(0, :epoxy_full, 1000, 20),
+    run(1, :epoxy_full, 200, 20),
+    run(2, :epoxy_full, 1000, 100),
+    run(1, :steel_full, 1000, 20),
+    run(2, :steel_full, 200, 4),
+    run(3, :steel_full, 1000, 100),
+  ]
+  expect advised(runs, 4).plan == :single_out(1, 2)
 }
 
 test "builds that share no condition are brought onto one" {
@@ -108,9 +119,9 @@ test "suspects are tried under a condition whose rate rose, however faintly" (
     runs.push(run_on("hall {floor}", newer, 100, faults))
   }
 
-  finding = Finding(runs, build_count)
-  if finding.narrowest is not none {
-    expect next_trial(finding).condition.floor.starts_with("hall")
+  verdict = Verdict(Finding(runs, build_count))
+  if verdict.suspects is not none {
+    expect next_trial(verdict).condition.floor.starts_with("hall")
   }
 }
 
@@ -131,9 +142,9 @@ fn follow_advice(
   rise: F64,
 ) -> Int? {
   for _ in 0..30 {
-    finding = Finding(runs, count)
-    if widening.suspects(finding) is some(span) and span.size() == 1 { return span.first }
-    next = next_trial(finding)
+    verdict = Verdict(Finding(runs, count))
+    if verdict.suspects is some(span) and span.size() == 1 { return span.first }
+    next = next_trial(verdict)
     place =
       Place.all.first_where(each => each.condition() == next.condition) else panic("it's known")
     for build in next.plan.builds() {

@@ -1,4 +1,5 @@
-// Weighs the trials, and finds the narrowest span of suspects, which widening.stet may add to.
+// Weighs the trials, and finds the narrowest span of builds that may be blamed. The suspects are
+// that span, or a wider one that verdicts.stet makes of it.
 import ./scores
 import ./series { Run, Series }
 import ./spans { Candidate, Span }
@@ -18,7 +19,7 @@ pub type Finding {
   pub readonly no_rise_weight: Size,
   pub readonly narrowest: Span?,  // none if the evidence doesn't show a rise
 }
-  // **Nobody is blamed without evidence.** The suspects hold 95% of the weight.
+  // **Nobody is blamed without evidence.** The narrowest span holds 95% of the weight.
   claim if @narrowest is some(span) {
     may_be_named(@builds, @no_rise_weight, span.first, span.last)
   }
@@ -190,7 +191,7 @@ pub fn Finding.new(runs: [Run], build_count: Size) -> Finding {
   claim every at, build in result.builds { build.candidate.has_evidence == has_evidence(runs, at) }
 
   // A build that wasn't driven is never taken as the last good one, or as known to be bad. The
-  // suspects reach to a driven build on each side, or else to the end of the history.
+  // narrowest span reaches to a driven build on each side, or else to the end of the history.
   claim if result.narrowest is some(span) {
     (span.first == 1 or was_driven(runs, span.first - 1))
       and (span.last == build_count - 1 or was_driven(runs, span.last))

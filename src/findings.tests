@@ -2,7 +2,7 @@ import math
 import random
 import ./plain_stretches { PlainStretch }
 import ./samples { Place, Sample, build_count, history, run, run_on, runs_of }
-import ./widening
+import ./verdicts { Verdict }
 
 test "a clear rise has one suspect" {
   faults = [2, 3, 2, 30, 29]
@@ -135,7 +135,7 @@ test "a clear rise is located whatever its size under each condition" (
     run(at, place, 1000, 100 * if at < culprit { 1 } else { rises[Int(place)] })
   })
 
-  expect widening.suspects(Finding(runs, build_count)) == Span { first: culprit, last: culprit }
+  expect Verdict(Finding(runs, build_count)).suspects == Span { first: culprit, last: culprit }
 }
 
 test "a fall is a rise with the builds newest first" (samples: List<Sample>) {

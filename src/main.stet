@@ -13,7 +13,6 @@ import ./robots { Screening }
 import ./since
 import ./stretches { Division }
 import ./trials
-import ./widening
 
 // Finds the firmware build in which a fault became more common.
 data Options {
@@ -69,11 +68,10 @@ fn run(options: Options) {
   start = choose_start(options, past.builds, screening)
   Screening { bad, builds_driven_by_bad, kept } = take screening
   division = Division(kept, past.builds.size, start)
-  suspects = widening.suspects(division.finding)
-  rests_on = if has_robots { caution.robot_behind_suspects(division.finding) } else { none }
+  rests_on = if has_robots { caution.robot_behind_suspects(division.verdict.finding) } else { none }
   robot_notes = RobotNotes { bad, builds_driven_by_bad, rests_on }
-  next = advice.next_trial(division.finding)
-  text = report.write(past.builds, division, suspects, robot_notes, next)
+  next = advice.next_trial(division.verdict)
+  text = report.write(past.builds, division, robot_notes, next)
   io.with_stdout(add => add(text)) catch e {
     fail Failure.write_failed("the output is incomplete: {e.text()}")
   }

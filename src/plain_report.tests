@@ -9,6 +9,7 @@ import ./plain_sums { faults, hours }
 import ./series { Run }
 import ./spans { Span }
 import ./trials { Condition }
+import ./verdicts { Verdict }
 
 // Every build is listed in the file, so a run's position is its place in the report.
 fn file_of(runs: [Run]) -> Text {
@@ -209,7 +210,7 @@ pub fn expect_report(runs: [Run], start: Size = 0) {
   labels = names[shown.first..shown.first + shown.size]
   finding = Finding(shown.runs, shown.size)
   expect_verdict(summary[0], labels, finding, shown.suspects())
-  expect_next_trial(summary[1], labels, advice.next_trial(finding))
+  expect_next_trial(summary[1], labels, advice.next_trial(Verdict(finding)))
   expect summary[2..] == plain_asked_lines(runs, start) + plain_cut_lines(whole.cut_up(), shown)
   expect_builds(builds, labels, shown.runs, finding, named_suspects(summary[0], labels))
   expect_split(split, labels, shown.runs, finding)

@@ -1,4 +1,4 @@
-// Words a finding for the person who ran the trials.
+// Words the verdict for the person who ran the trials.
 import unicode
 import ./accounts { Account, LeftOut, Sides }
 import ./advice { NextTrial }
@@ -9,6 +9,7 @@ import ./spans { Span }
 import ./stretches { Division }
 import ./tally { Hours, Tally }
 import ./trials { Condition }
+import ./verdicts { Verdict }
 
 // What there is to say about robots, which is nothing unless their column was named.
 pub data RobotNotes {
@@ -39,8 +40,9 @@ fn chance_text(weight: Int, total_weight: Int) -> Text {
   }
 }
 
-fn verdict(labels: [Text], finding: Finding, suspects: Span?) -> Text {
-  span = suspects else {
+fn verdict_text(labels: [Text], verdict: Verdict) -> Text {
+  finding = verdict.finding
+  span = verdict.suspects else {
     rise = finding.weight_of(Span { first: 0, last: labels.size - 1 })
     return "No suspects yet: the chance of a rise is {chance_text(rise, finding.total_weight())}, "
       + "and it takes {confidence_percent}% to name any.\n"
@@ -57,19 +59,21 @@ fn list_text(names: [Text]) -> Text {
   if last == 0 { names[0] } else { "{names[..last].join(", ")} and {names[last]}" }
 }
 
-fn next_trial_text(labels: [Text], next: NextTrial, was_widened: Bool) -> Text {
+fn next_trial_text(labels: [Text], next: NextTrial) -> Text {
   builds = next.plan.builds().map(build => labels[build])
   hours = next.hours.with_noun("hour", "hours") + if builds.size > 1 { " each" } else { "" }
   purpose = match next.plan {
-    :narrow(_, _, _) => "narrow the span"
-    :confirm(_, _) => if was_widened { "narrow the span" } else { "confirm" }
+    :narrow(_, _, _) | :single_out(_, _) => "narrow the span"
+    :confirm(_, _) => "confirm"
     :look(_, _) => "look for a rise"
   }
 
   "drive {list_text(builds)} for {hours} on {condition_text(next.condition)}, to {purpose}"
 }
 
-fn without_text(robot_names: [Text]) -> Text {
+fn without_text(notes: RobotNotes) -> Text {
+  var robot_names = notes.bad.map(robot => robot.name)
+  if notes.rests_on is some(name) { robot_names.push(name) }
   if robot_names.is_empty() { return "" }
   ", without {if robot_names.size == 1 { "robot" } else { "robots" }} {list_text(robot_names)}"
 }
@@ -80,6 +84,12 @@ fn bad_robot_text(robot: BadRobot) -> Text {
   point = tenths.size - 1
   "Bad robot: {robot.name} ({tally_text(robot.total)}), set aside for {faults} "
     + "where its peers' rates give {tenths[..point]}.{tenths[point..]}\n"
+}
+
+fn robots_text(notes: RobotNotes) -> Text {
+  bad_lines = notes.bad.map(bad_robot_text).join("")
+  name = notes.rests_on else return bad_lines
+  "{bad_lines}Caution: without robot {name}, these builds would have no suspects\n"
 }
 
 fn remarks(build: Build, is_suspect: Bool, had_bad_robot: Bool) -> Text {
@@ -101,20 +111,15 @@ fn score_text(score: F64?) -> Text {
   if text == "-0.0" { "0.0" } else { text }
 }
 
-fn build_table(
-  labels: [Text],
-  finding: Finding,
-  suspects: Span?,
-  had_bad_robot: fn(Size) -> Bool,
-) -> Text {
-  total_weight = finding.total_weight()
+fn build_table(labels: [Text], verdict: Verdict, had_bad_robot: fn(Size) -> Bool) -> Text {
+  total_weight = verdict.finding.total_weight()
   var rows: List<List<Text>> = [["Build", "Hours", "Faults", "Score", "Chance"]]
-  for at, build in finding.builds {
+  for at, build in verdict.finding.builds {
     var row: List<Text> = [labels[at]]
     row += if build.driving.is_driven() { cells(build.driving) } else { ["0", "-"] }
     row.push(score_text(build.score))
     row.push(if at == 0 { "-" } else { chance_text(build.candidate.weight, total_weight) })
-    is_suspect = suspects is some(span) and span.first <= at <= span.last
+    is_suspect = verdict.suspects is some(span) and span.first <= at <= span.last
     remark = remarks(build, is_suspect, had_bad_robot(at))
     if not remark.is_empty() { row.push(remark) }
     rows.push(row)
@@ -149,6 +154,13 @@ fn split_table(label: Str, account: Account) -> Text {
   "The split just before {label} scores highest:\n{grid}{left_out}"
 }
 
+fn likeliest_split_text(labels: [Text], finding: Finding) -> Text {
+  build = finding.likeliest()
+    else return "No split can be scored: no floor and payload has both a fault and two builds driven.\n"
+
+  split_table(labels[build], Account(finding.series, build))
+}
+
 fn set_aside_text(all_labels: [Text], span: Span, total: Tally, remark: Str) -> Text {
   oldest = all_labels[span.first]
   builds = if span.size() == 1 { oldest } else { "{oldest} to {all_labels[span.last]}" }
@@ -179,36 +191,20 @@ fn cuts_text(all_labels: [Text], division: Division) -> Text {
 pub fn write(
   all_labels: [Text],
   division: Division,
-  suspects: Span?,
   robot_notes: RobotNotes,
   next: NextTrial,
 ) -> Text {
   span = division.stretches[division.reported].span
   labels = all_labels[span.first..span.last + 1]
-  finding = division.finding
-  split = if finding.likeliest() is some(build) {
-    split_table(labels[build], Account(finding.series, build))
-  } else {
-    "No split can be scored: no floor and payload has both a fault and two builds driven.\n"
-  }
-
-  var robot_names = robot_notes.bad.map(robot => robot.name)
-  var robot_lines = robot_notes.bad.map(bad_robot_text)
-  if robot_notes.rests_on is some(name) {
-    robot_names.push(name)
-    robot_lines.push("Caution: without robot {name}, these builds would have no suspects\n")
-  }
-
-  without = without_text(robot_names)
-  trial = next_trial_text(labels, next, was_widened: suspects != finding.narrowest)
-  summary = "{verdict(labels, finding, suspects)}Next trial: {trial}{without}\n"
-    + robot_lines.join("")
+  summary = verdict_text(labels, division.verdict)
+    + "Next trial: {next_trial_text(labels, next)}{without_text(robot_notes)}\n"
+    + robots_text(robot_notes)
     + before_start_text(all_labels, division)
+    + cuts_text(all_labels, division)
   builds = build_table(
     labels,
-    finding,
-    suspects,
+    division.verdict,
     at => robot_notes.builds_driven_by_bad.has(span.first + at),
   )
-  "{summary}{cuts_text(all_labels, division)}\n{builds}\n{split}"
+  "{summary}\n{builds}\n{likeliest_split_text(labels, division.verdict.finding)}"
 }

@@ -87,8 +87,8 @@ test "a robot that's ten times as bad gets a build blamed in under 5% of histori
   var rng = random.new(2), blamed_unscreened = 0, blamed = 0
   for _ in 0..200 {
     runs = simulated_fleet(edit rng, 10.0, 1.0)
-    if Division(runs, 8).finding.narrowest is not none { blamed_unscreened += 1 }
-    if Division(Screening(runs).kept, 8).finding.narrowest is not none { blamed += 1 }
+    if Division(runs, 8).verdict.suspects is not none { blamed_unscreened += 1 }
+    if Division(Screening(runs).kept, 8).verdict.suspects is not none { blamed += 1 }
   }
 
   expect blamed_unscreened > 80 and blamed < 10

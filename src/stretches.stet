@@ -6,6 +6,7 @@ import ./findings { Finding }
 import ./series { Run }
 import ./spans { Span }
 import ./tally { Tally }
+import ./verdicts { Verdict }
 
 pub data Stretch { span: Span, total: Tally, has_suspects: Bool, has_two_driven: Bool }
 
@@ -13,7 +14,7 @@ pub data Division {
   before_start: Tally,       // of the builds before the first stretch, which aren't scored
   stretches: List<Stretch>,  // oldest first, and just one if the report lists no cuts
   reported: Size,            // a position in `stretches`
-  finding: Finding,          // of the reported stretch alone, whose oldest build it numbers 0
+  verdict: Verdict,          // on the reported stretch alone, whose oldest build it numbers 0
 }
 
 // Builds that may still have to be cut, with their runs.
@@ -127,22 +128,26 @@ pub fn Division.new(take runs: List<Run>, build_count: Size, start: Size = 0) ->
   // **Older builds are never blamed or tried.** A report's builds are counted from the oldest of
   // its stretch, so none is before the start. The start isn't a suspect either.
   claim shown.span.first >= start
-  claim if result.finding.narrowest is some(span) { shown.span.first + span.first > start }
+  claim if result.verdict.suspects is some(span) { shown.span.first + span.first > start }
 
   // **Builds that name suspects aren't cut,** and if they aren't cut, they're weighed whole.
   spec whole = Piece(old runs, Span { first: start, last: build_count - 1 }).finding()
   claim if whole.narrowest is not none { result.stretches.size == 1 }
-  claim if result.stretches.size == 1 { identical(result.finding, whole) }
+  claim if result.stretches.size == 1 { identical(result.verdict.finding, whole) }
 
   // If no build is set aside, that's the finding of the whole file.
   claim if start == 0 { identical(whole, Finding(old runs, build_count)) }
 
   // The finding has the reported stretch's builds, each with its own hours and faults.
-  claim series.hold_all_of(result.finding.series, span_runs(old runs, shown.span))
-  claim findings.has_own_driving(result.finding, shown.span, span_runs(old runs, shown.span))
+  claim series.hold_all_of(result.verdict.finding.series, span_runs(old runs, shown.span))
+  claim findings.has_own_driving(
+    result.verdict.finding,
+    shown.span,
+    span_runs(old runs, shown.span),
+  )
 
   // Suspects are only ever set aside for newer ones.
-  claim shown.has_suspects == (result.finding.narrowest is not none)
+  claim shown.has_suspects == (result.verdict.suspects is not none)
   claim every at, stretch in result.stretches {
     if stretch.has_suspects { shown.has_suspects and at <= result.reported }
   }
@@ -170,14 +175,14 @@ pub fn Division.new(take runs: List<Run>, build_count: Size, start: Size = 0) ->
     stretches = cut_up(rest, start + cut)
     proof totals_add_up(old runs, before_start, stretches, start, build_count)
     if choose_reported(stretches) is some(reported) {
-      finding = Piece(rest.runs, stretches[reported].span).finding()
-      return Division { before_start, stretches, reported, finding }
+      verdict = Verdict(Piece(rest.runs, stretches[reported].span).finding())
+      return Division { before_start, stretches, reported, verdict }
     }
   }
 
   only = Stretch(rest, uncut.narrowest is not none)
   proof totals_add_up(old runs, before_start, [only], start, build_count)
-  Division { before_start, stretches: [only], reported: 0, finding: uncut }
+  Division { before_start, stretches: [only], reported: 0, verdict: Verdict(uncut) }
 }
 
 // The rest of this file has the claims' terms, and their lemmas.

@@ -28,7 +28,7 @@ fn expect_plain_division(runs: [Run], count: Size, start: Size) -> Size {
   expect division.stretches.map(one => (one.span.first, one.span.size(), one.has_suspects))
     == expected.map(one => (one.first, Int(one.size), one.has_suspects()))
   expect division.stretches[division.reported].span.first == shown.first
-  expect division.finding == Finding(shown.runs, shown.size)
+  expect division.verdict.finding == Finding(shown.runs, shown.size)
   expected.size
 }
 
@@ -84,7 +84,7 @@ test "with no change, under 5% of histories are cut, and under 5% blame a build"
   for _ in 0..400 {
     division = Division(history(edit rng, 12, 0, 1.0), 12)
     if division.stretches.size > 1 { cut += 1 }
-    if division.finding.narrowest is not none { blamed += 1 }
+    if division.verdict.suspects is not none { blamed += 1 }
   }
 
   expect cut < 20 and blamed < 20
@@ -94,7 +94,7 @@ test "with just a fourfold fall, under 5% of histories blame a build" {
   var rng = random.new(3), blamed = 0
   for _ in 0..400 {
     mended = rng.between(1, 11)
-    if Division(history(edit rng, 12, mended, 0.25), 12).finding.narrowest is not none {
+    if Division(history(edit rng, 12, mended, 0.25), 12).verdict.suspects is not none {
       blamed += 1
     }
   }

@@ -23,18 +23,18 @@ test "each widening is twice the last" {
   (gap, added) = each((1, 1), (2, 3), (3, 3), (4, 7), (7, 7), (8, 15))
   finding = Finding(two_rises(20, gap, List.filled_by(40, at => at)), 40)
   expect finding.narrowest == Span { first: 20, last: 20 }
-  expect suspects(finding) == Span { first: 20 - added, last: 20 + added }
+  expect find_suspects(finding) == Span { first: 20 - added, last: 20 + added }
 }
 
 test "a span never takes in the oldest build, or passes the newest" {
   (middle, first, last) = each((5, 1, 12), (15, 8, 19))
-  expect suspects(Finding(two_rises(middle, 4, List.filled_by(20, at => at)), 20))
+  expect find_suspects(Finding(two_rises(middle, 4, List.filled_by(20, at => at)), 20))
     == Span { first, last }
 }
 
 test "each end goes on past builds with no evidence" {
   // One build more at each end leads on to 11 and 29, and then two more to 6 and 34.
-  expect suspects(Finding(two_rises(20, 10, [5, 34]), 40)) == Span { first: 6, last: 34 }
+  expect find_suspects(Finding(two_rises(20, 10, [5, 34]), 40)) == Span { first: 6, last: 34 }
 }
 
 test "the suspects match a plain model's, and favor a rise by themselves" {
@@ -50,8 +50,8 @@ test "the suspects match a plain model's, and favor a rise by themselves" {
     }
 
     (finding, plain) = (Finding(runs, count), PlainStretch { first: 0, size: count, runs })
-    expect suspects(finding) == plain.suspects()
-    span = suspects(finding) else continue
+    expect find_suspects(finding) == plain.suspects()
+    span = find_suspects(finding) else continue
     expect plain.part(span.first - 1, span.last + 1).chance_of_a_rise() > 0.5
     if finding.narrowest != span { widened_count += 1 }
   }

@@ -1,9 +1,23 @@
-// Widens the narrowest span until its builds show the rise by themselves.
+// Names the suspects, which are a finding's narrowest span, widened until its builds show the rise
+// by themselves.
 //
 // A score pools all of the driving on each side of a build. So rises at other builds, or of other
 // sizes, can give the highest score to a build where nothing changed.
 import ./findings { Build, Finding }
 import ./spans { Span }
+
+pub type Verdict {
+  pub readonly finding: Finding,
+  pub readonly suspects: Span?,  // the builds that the report blames
+}
+  claim @suspects == find_suspects(@finding)
+
+pub fn Verdict.new(take finding: Finding) -> Verdict {
+  claim identical(result.finding, old finding)
+
+  suspects = find_suspects(finding)
+  Verdict { finding, suspects }
+}
 
 // Scores just the span's builds and the one before them.
 fn stands_alone(finding: Finding, span: Span) -> Bool {
@@ -21,14 +35,14 @@ fn widened(span: Span, step: Size, builds: [Build]) -> Span {
   Span { first, last }
 }
 
-pub fn suspects(finding: Finding) -> Span? {
-  // **No suspect is dropped,** and there are suspects just when there were before.
+fn find_suspects(finding: Finding) -> Span? {
+  // **No build of the narrowest span is dropped,** and there are suspects just when it exists.
   claim (result is none) == (finding.narrowest is none)
   claim if result is some(span) and finding.narrowest is some(narrowest) {
     span.first <= narrowest.first and narrowest.last <= span.last
   }
 
-  // They still hold 95% of the weight, leave out the oldest build, and have evidence at each end.
+  // The suspects hold 95% of the weight, leave out the oldest build, and have evidence at each end.
   claim if result is some(span) {
     findings.may_be_named(finding.builds, finding.no_rise_weight, span.first, span.last)
   }
