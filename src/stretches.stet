@@ -169,10 +169,18 @@ pub fn Division.new(take runs: List<Run>, build_count: Size, start: Size = 0) ->
   // The older runs are dropped in place, since the rest may be most of a large file.
   runs.retain(run => run.build >= start)
   rest = Piece { span: Span { first: start, last: build_count - 1 }, runs }
+  prove rest.runs == span_runs(old runs, rest.span)
 
   uncut = rest.finding()
   if find_cut(uncut) is some(cut) {
     stretches = cut_up(rest, start + cut)
+    prove every stretch in stretches {
+      span_runs(rest.runs, stretch.span) == span_runs(old runs, stretch.span)
+    } by {
+      stretches_are_inside(stretches, start, build_count)
+      inner_runs_are_kept(old runs, rest.span, stretch.span)
+    }
+
     proof totals_add_up(old runs, before_start, stretches, start, build_count)
     if choose_reported(stretches) is some(reported) {
       verdict = Verdict(Piece(rest.runs, stretches[reported].span).finding())
@@ -217,6 +225,15 @@ spec fn drives_two_builds(runs: [Run]) -> Bool {
 
 spec fn sums_up(stretch: Stretch, own_runs: [Run]) -> Bool {
   series.is_total(stretch.total, own_runs) and stretch.has_two_driven == drives_two_builds(own_runs)
+}
+
+proof fn stretches_are_inside(stretches: [Stretch], start: Int, end: Int) {
+  require cover(stretches, start, end)
+  claim every stretch in stretches { start <= stretch.span.first and stretch.span.last < end }
+
+  if stretches.last() is some(newest) {
+    stretches_are_inside(stretches[..stretches.size - 1], start, newest.span.first)
+  }
 }
 
 proof fn inner_runs_are_kept(runs: [Run], outer: Span, inner: Span) {
