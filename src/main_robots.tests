@@ -2,6 +2,8 @@
 import server/scenarios { run_command }
 import ./command { refused, report_for, robot_header, with_tool }
 
+const example: [u8] = embed "../examples/robots.csv"
+
 test "a bad robot gets a build blamed, unless the column of robots is named" with scenarios {
   with_tool(() => {
     rows = """
@@ -158,14 +160,7 @@ test "a robot with no driving time doesn't raise the bar" with scenarios {
 
 test "suspects that rest on one robot get a caution" with scenarios {
   with_tool(() => {
-    rows = """
-      1.1,epoxy,full,100,3,R1
-      1.1,epoxy,full,50,25,R7
-      1.2,epoxy,full,100,2,R2
-      1.3,epoxy,full,100,30,R3
-      1.3,steel,full,100,90,R4
-      """
-    expect report_for(robot_header + rows, "--robot-column robot") == """
+    expect report_for(example.utf8_lossy(), "--robot-column robot") == """
       Suspect: 1.3 (99.9% chance)
       Next trial: drive 1.2 and 1.3 for 36 hours each on floor epoxy with payload full, to confirm, without robots R7 and R3
       Bad robot: R7 (50 h, 25 faults), set aside for 25 faults where its peers' rates give 1.5
