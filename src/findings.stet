@@ -273,9 +273,17 @@ pub fn Finding.of_span(take runs: List<Run>, span: Span) -> Finding {
   finding
 }
 
-// Returns the runs with driving time that are wanted.
+// Returns the runs with driving time that are wanted. `flat_map` would move each a second time,
+// which shows when a large span is checked many times.
 pub fn Finding.runs_where(self, is_wanted: fn(Run) -> Bool) -> List<Run> {
-  @series.flat_map(one => one.runs.filter(is_wanted))
+  var wanted = List<Run>()
+  for one in @series {
+    for run in one.runs {
+      if is_wanted(run) { wanted.push(run) }
+    }
+  }
+
+  wanted
 }
 
 pub fn Finding.weight_of(self, span: Span) -> Int {
