@@ -4,7 +4,7 @@ whichbuild is for people who test firmware on warehouse robots. When a fault suc
 
 It only compares trials that ran on the same floor with the same payload, so a hard floor can't get a build blamed. A build that nobody drove is never counted as free of faults.
 
-Its sums, and its choice of suspects from the builds' chances, are proved. The chances themselves are only tested, so it isn't proved that the right build is blamed. [What's proved](#whats-proved) and [What's only tested](#whats-only-tested) have the details.
+Its sums are proved, and so is its choice of the narrowest span, given each build's chance. The chances themselves are only tested, so it isn't proved that the right build is blamed. [What's proved](#whats-proved) and [What's only tested](#whats-only-tested) have the details.
 
 ## A first run
 You need Linux with glibc, Stet and a C compiler. The input is a CSV file with a row for each trial, which says how many hours a build was driven and how many faults it had. This is examples/trials.csv:
